@@ -1,0 +1,3 @@
+# All the Possible Project Teams
+
+Counts, filters and draws the divisions of a class into project teams.

@@ -1,0 +1,77 @@
+// A class as the teacher describes it: projects, pupils and the limits on their teams.
+import unicode
+
+// Positions in a Class's lists, which are in the order of the class file.
+pub type PupilId = u32
+pub type ProjectId = u32
+
+// A range that includes both of its ends.
+pub data Limits { least: Size, most: Size } where least <= most
+
+pub const any_number = Limits { least: 0, most: Size.max_items() }
+
+pub data Project { name: Text, team_size: Limits, team_count: Limits = any_number }
+  where team_size.least >= 1
+
+pub data Pupil { name: Text, projects: List<ProjectId>, apart_from: List<PupilId> = [] }
+
+pub type Class {
+  pub readonly projects: List<Project> = [],
+  pub readonly pupils: List<Pupil> = [],
+  project_ids: Map<Text, ProjectId> = Map(),
+  pupil_ids: Map<Text, PupilId> = Map(),
+}
+
+pub type NameError = unknown_project(Text) | unknown_pupil(Text) | repeated(Text)
+
+NameError is Shown {
+  fn text(self) -> Text {
+    match self {
+      :unknown_project(name) => "no project called {name} has been listed"
+      :unknown_pupil(name) => "no pupil called {name} has been listed"
+      :repeated(name) => "{name} is named twice"
+    }
+  }
+}
+
+pub fn Class.new() -> Class { Class {} }
+
+pub fn Class.add_project(edit self, take project: Project) {
+  key = unicode.name_key(project.name)
+  if @project_ids.has(key) { fail NameError.repeated(project.name) }
+  @project_ids[key] = u32(@projects.size)
+  @projects.push(project)
+}
+
+pub fn Class.add_pupil(edit self, name: Str, project_names: [Str]) {
+  key = unicode.name_key(name)
+  if @pupil_ids.has(key) { fail NameError.repeated(name) }
+  projects = find_distinct(project_names, project => @find_project(project))
+  @pupil_ids[key] = u32(@pupils.size)
+  @pupils.push(Pupil { name, projects })
+}
+
+pub fn Class.keep_apart(edit self, first: Str, second: Str) {
+  pair = @find_pupils([first, second])
+  @pupils[pair[0]].apart_from.push_unique(pair[1])
+  @pupils[pair[1]].apart_from.push_unique(pair[0])
+}
+
+pub fn Class.find_project(self, name: Str) -> ProjectId {
+  @project_ids.get(unicode.name_key(name)) else fail NameError.unknown_project(name)
+}
+
+pub fn Class.find_pupils(self, names: [Str]) -> List<PupilId> {
+  find_distinct(names, name => {
+    @pupil_ids.get(unicode.name_key(name)) else fail NameError.unknown_pupil(name)
+  })
+}
+
+fn find_distinct(names: [Str], find: fn(Str) -> u32 fails NameError) -> List<u32> {
+  var ids = Set<u32>()
+  for name in names {
+    if not ids.add(find(name)) { fail NameError.repeated(name) }
+  }
+
+  ids.keys()
+}

@@ -1,0 +1,62 @@
+import ./class { Pupil }
+
+const sample = """
+  # Spring term
+  project Robots size 2-3 teams 1
+  project C# size 2
+
+  pupil Ann wants Robots C#  # She prefers robots.
+  pupil Zoë wants c#
+  apart ANN ZOË
+  """
+
+test "a class file gives projects, sign-ups and pairs" {
+  parsed = parse(sample)
+  expect parsed.projects == [
+    Project {
+      name: "Robots",
+      team_size: Limits { least: 2, most: 3 },
+      team_count: Limits { least: 1, most: 1 },
+    },
+    Project { name: "C#", team_size: Limits { least: 2, most: 2 } },
+  ]
+  expect parsed.pupils == [
+    Pupil { name: "Ann", projects: [0, 1], apart_from: [1] },
+    Pupil { name: "Zoë", projects: [1], apart_from: [0] },
+  ]
+}
+
+test "Windows line endings, a byte-order mark and a repeated pair change nothing" {
+  expect parse("\u{feff}" + sample.replace("\n", "\r\n")) == parse(sample)
+  expect parse("{sample}\napart Zoë Ann") == parse(sample)
+}
+
+// Returns the reason that a line is refused when it follows the sample.
+fn refusal(line: Str) -> Text {
+  _ = parse("{sample}\n{line}") catch e { return "{e}".trim_prefix("line 8: ") }
+  "accepted"
+}
+
+test refusal {
+  "team Ann"                              => SyntaxError.unknown_line.message
+  "project Art"                           => SyntaxError.bad_project.message
+  "project Art size 2 teams"              => SyntaxError.bad_project.message
+  "project Art size 3-2"                  => SyntaxError.bad_range.message
+  "project Art size 2-"                   => SyntaxError.bad_range.message
+  "project Art size 2 teams -1"           => SyntaxError.bad_range.message
+  "project Art size 99999999999999999999" => SyntaxError.bad_range.message
+  "project Art size 0-2"                  => SyntaxError.empty_team.message
+  "project Art size 2 teams 0"            => "accepted"
+  "project robots size 2"                 => "robots is named twice"
+  "pupil Bo wants"                        => SyntaxError.bad_pupil.message
+  "pupil Bo Li wants Robots"              => SyntaxError.bad_pupil.message
+  "pupil Bo wants Art"                    => "no project called Art has been listed"
+  "pupil Bo wants Robots Robots"          => "Robots is named twice"
+  "pupil ann wants Robots"                => "ann is named twice"
+  "pupil B\u{1b}o wants Robots"           => SyntaxError.unprintable.message
+  "apart Ann"                             => SyntaxError.bad_pair.message
+  "apart Ann Ann"                         => "Ann is named twice"
+  "apart Ann Bo"                          => "no pupil called Bo has been listed"
+}
+
+expect parse("project Art size 2") fails :no_pupils
