@@ -1,0 +1,38 @@
+// Keeps the large tables within the memory limit. Each one pays for its bytes before it allocates
+// them, so a class is refused before the memory is used, and at the same point on every machine.
+
+// A team, a state or a node costs at least 8 bytes, so under this limit their ids fit in 32 bits.
+pub const max_limit = 32 << 30
+
+pub type MemoryLimit = Int where 0 <= it <= max_limit
+
+pub data TooComplex {}
+
+pub type Budget { pub readonly limit: MemoryLimit, pub readonly used: Size }
+  claim @used <= @limit
+
+pub fn Budget.new(limit: MemoryLimit) -> Budget { Budget { limit, used: 0 } }
+
+pub fn Budget.spend(edit self, bytes: Size) {
+  claim fails == (old @used + bytes > @limit)
+  claim @used == old @used + if succeeds { bytes } else { 0 }
+  claim @limit == old @limit
+
+  if bytes > @limit - @used { fail TooComplex {} }
+  @used += bytes
+}
+
+pub fn Budget.refund(edit self, bytes: Size) {
+  require bytes <= @used
+
+  @used -= bytes
+}
+
+test "the whole limit can be spent, and no more until some is refunded" {
+  var budget = Budget.new(100)
+  budget.spend(100)
+  expect budget.spend(1) fails TooComplex {}
+  budget.refund(40)
+  expect budget.spend(41) fails TooComplex {}
+  expect budget.spend(40) succeeds
+}
