@@ -1,0 +1,132 @@
+// A slow and obvious model of the spec, for classes of up to seven pupils. It tries every way to
+// seat them, and calls none of the program's code.
+import random
+
+pub data ModelProject { least_size: Int, most_size: Int, team_count: (Int, Int)? }
+
+pub data ModelClass {
+  projects: List<ModelProject>,
+  wishes: List<List<Int>>,
+  apart: List<(Int, Int)>,
+}
+
+// A project and its members, in rising order.
+pub type ModelTeam = (Int, List<Int>)
+
+// Its teams are sorted.
+pub type ModelDivision = List<ModelTeam>
+
+pub fn random_class(seed: Int) -> ModelClass {
+  var rng = random.new(seed), class = ModelClass { projects: [], wishes: [], apart: [] }
+  for _ in 0..1 + rng.below(4) {
+    least_size = [1, 1, 1, 2, 2, 3][rng.below(6)]
+    least_teams = [0, 0, 0, 1, 1, 2][rng.below(6)]
+    most_teams = least_teams + [0, 1, 1, 2, 3, 9][rng.below(6)]
+    class.projects.push(ModelProject {
+      least_size,
+      most_size: least_size + rng.below(3),
+      team_count: if rng.chance(0.6) { (least_teams, most_teams) } else { none },
+    })
+  }
+
+  all_projects = List.filled_by(class.projects.size, id => id)
+  for pupil in 0..1 + max(rng.below(7), rng.below(7)) {
+    wish_count = min([1, 2, 2, 3, 3][rng.below(5)], all_projects.size)
+    class.wishes.push(rng.sample(all_projects, wish_count))
+    for other in 0..pupil {
+      if rng.chance(0.1) { class.apart.push((pupil, other)) }
+    }
+  }
+
+  class
+}
+
+// Projects are called P0, P1 and so on, and pupils s0, s1 and so on.
+pub fn ModelClass.file(self) -> Text {
+  var text = ""
+  for id, project in @projects {
+    text.add("project P{id} size {project.least_size}-{project.most_size}")
+    if project.team_count is some((least, most)) { text.add(" teams {least}-{most}") }
+    text.add("\n")
+  }
+
+  for id, wanted in @wishes {
+    text.add("pupil s{id} wants {wanted.map(project => "P{project}").join(" ")}\n")
+  }
+
+  for (first, second) in @apart { text.add("apart s{first} s{second}\n") }
+  text
+}
+
+// Returns every allowed team, sorted.
+pub fn ModelClass.teams(self) -> List<ModelTeam> {
+  var teams = List<ModelTeam>()
+  pupils = List.filled_by(@wishes.size, id => id)
+  for project in 0..@projects.size {
+    for subset in 0..1 << pupils.size {
+      teams.push((project, pupils.filter(pupil => (subset >> pupil) & 1 == 1)))
+    }
+  }
+
+  teams.filter(team => @allows(team)).sorted()
+}
+
+// Returns every allowed division, sorted.
+pub fn ModelClass.divisions(self) -> List<ModelDivision> {
+  var found = List<ModelDivision>(), teams = List<ModelTeam>()
+  @seat(0, edit teams, edit found)
+  found.sorted()
+}
+
+// Each pupil in turn joins a team or starts one.
+fn ModelClass.seat(self, pupil: Int, edit teams: List<ModelTeam>, edit found: List<ModelDivision>) {
+  if pupil == @wishes.size {
+    if teams.all(team => @allows(team)) and @has_right_team_counts(teams) {
+      found.push(teams.sorted())
+    }
+
+    return
+  }
+
+  for joined in 0..teams.size {
+    if not @wishes[pupil].has(teams[joined].0) { continue }
+    teams[joined].1.push(pupil)
+    @seat(pupil + 1, edit teams, edit found)
+    teams[joined].1.pop()
+  }
+
+  for project in @wishes[pupil] {
+    teams.push((project, [pupil]))
+    @seat(pupil + 1, edit teams, edit found)
+    teams.pop()
+  }
+}
+
+fn ModelClass.allows(self, team: ModelTeam) -> Bool {
+  (project, members) = team
+  @projects[project].least_size <= members.size <= @projects[project].most_size
+    and members.all(member => @wishes[member].has(project))
+    and not @apart.any(((first, second)) => members.has(first) and members.has(second))
+}
+
+fn ModelClass.has_right_team_counts(self, teams: [ModelTeam]) -> Bool {
+  for id, project in @projects {
+    (least, most) = project.team_count else continue
+    if not least <= teams.count(team => team.0 == id) <= most { return false }
+  }
+
+  true
+}
+
+test "the model finds the 52 partitions of five pupils" {
+  project = ModelProject { least_size: 1, most_size: 5, team_count: none }
+  class = ModelClass { projects: [project], wishes: List.filled(5, [0]), apart: [] }
+  expect class.teams().size == 31 and class.divisions().size == 52
+}
+
+test "random classes have no divisions, a few and many" {
+  counts = List.filled_by(100, seed => random_class(seed).divisions().size)
+  expect counts.count(n => n == 0) >= 10
+  expect counts.count(n => 1 <= n < 20) >= 20
+  expect counts.count(n => n >= 20) >= 20
+}

@@ -1,0 +1,33 @@
+import ./class_file
+import ./helpers { ample_budget, as_model }
+import ./model { ModelTeam, random_class }
+
+fn plan_for(file: Str) -> Plan {
+  var budget = ample_budget()
+  Plan.new(class_file.parse(file), edit budget)
+}
+
+fn Plan.teams_in(self, stage: Stage) -> List<ModelTeam> {
+  List.filled_by(
+    stage.end_team - stage.first_team,
+    i => as_model(@teams.team(stage.first_team + i)),
+  )
+}
+
+test "the stages have each allowed team once, and no division has two from one stage" {
+  class = random_class(each(0..200))
+  plan = plan_for(class.file())
+  stages = plan.stages.map(stage => plan.teams_in(stage))
+  expect stages.flat_map(teams => teams).sorted() == class.teams()
+  expect class.divisions().all(division => {
+    stages.all(teams => division.count(team => teams.has(team)) <= 1)
+  })
+}
+
+test "a quota that can't be broken needs no tally" {
+  pupils = ["Ann", "Bo", "Cy", "Di"].map(name => "pupil {name} wants Art\n").join("")
+  loose = plan_for("project Art size 1 teams 0-4\n{pupils}")
+  tight = plan_for("project Art size 1 teams 0-3\n{pupils}")
+  expect loose.stages.map(stage => stage.tally_cap) == [0, 0, 0, 0]
+  expect tight.stages.map(stage => stage.tally_cap) == [3, 3, 3, 0]
+}
