@@ -1,9 +1,21 @@
 import ./budget { Budget, max_limit }
+import ./class_file
 import ./model { ModelTeam }
+import ./plan { Plan }
 import ./rules { Team }
 
 pub fn ample_budget() -> Budget { Budget.new(max_limit) }
 
 pub fn as_model(team: Team) -> ModelTeam {
   (Int(team.project), team.members.map(member => Int(member)))
+}
+
+pub fn plan_for(file: Str) -> Plan {
+  var budget = ample_budget()
+  Plan.new(class_file.parse(file), edit budget)
+}
+
+// Returns a class file in which pupils s0, s1 and so on all want the one project, Art.
+pub fn one_project(pupil_count: Size, limits: Str) -> Text {
+  "project Art {limits}\n" + List.filled_by(pupil_count, id => "pupil s{id} wants Art\n").join("")
 }

@@ -13,10 +13,18 @@ import ./team_list { TeamList }
 pub data Stage {
   first_team: Size,
   end_team: Size,
+  // How many pupils a choice can place here. That includes 0, for choosing no team.
+  sizes: List<Size>,
   // The tally is how many teams have been chosen in this run. After this stage it has to be within
   // tally_limits, and later stages treat every tally from tally_cap up alike.
   tally_limits: Limits = any_number,
   tally_cap: Size = 0,
+}
+
+// Returns the tally after a choice that places this many pupils, or none if that breaks the quota.
+pub fn Stage.tally_after(self, tally: Size, size: Size) -> Size? {
+  next = tally + Int(size > 0)
+  if @tally_limits.least <= next <= @tally_limits.most { min(next, @tally_cap) } else { none }
 }
 
 pub type Plan { pub readonly teams: TeamList, pub readonly stages: List<Stage> }
@@ -77,10 +85,15 @@ fn Plan.add_project(
 fn Plan.add_run(edit self, stage_starts: [Size], limits: Limits) {
   tally_cap = if limits.most < stage_starts.size { limits.most } else { limits.least }
   for position, first_team in stage_starts {
+    end_team = stage_starts.get(position + 1) else @teams.count()
+    var sizes: List<Size> = [0]
+    for team in first_team..end_team { sizes.push_unique(@teams.members(team).size) }
+
     stages_left = stage_starts.size - position - 1
     @stages.push(Stage {
       first_team,
-      end_team: stage_starts.get(position + 1) else @teams.count(),
+      end_team,
+      sizes,
       tally_limits: Limits { ..limits, least: max(limits.least - stages_left, 0) },
       tally_cap: if stages_left == 0 { 0 } else { tally_cap },
     })

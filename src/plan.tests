@@ -1,11 +1,5 @@
-import ./class_file
-import ./helpers { ample_budget, as_model }
+import ./helpers { as_model, one_project, plan_for }
 import ./model { ModelTeam, random_class }
-
-fn plan_for(file: Str) -> Plan {
-  var budget = ample_budget()
-  Plan.new(class_file.parse(file), edit budget)
-}
 
 fn Plan.teams_in(self, stage: Stage) -> List<ModelTeam> {
   List.filled_by(
@@ -25,9 +19,8 @@ test "the stages have each allowed team once, and no division has two from one s
 }
 
 test "a quota that can't be broken needs no tally" {
-  pupils = ["Ann", "Bo", "Cy", "Di"].map(name => "pupil {name} wants Art\n").join("")
-  loose = plan_for("project Art size 1 teams 0-4\n{pupils}")
-  tight = plan_for("project Art size 1 teams 0-3\n{pupils}")
+  loose = plan_for(one_project(4, "size 1 teams 0-4"))
+  tight = plan_for(one_project(4, "size 1 teams 0-3"))
   expect loose.stages.map(stage => stage.tally_cap) == [0, 0, 0, 0]
   expect tight.stages.map(stage => stage.tally_cap) == [3, 3, 3, 0]
 }

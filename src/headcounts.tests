@@ -1,0 +1,19 @@
+import ./helpers { ample_budget, one_project, plan_for }
+
+// Returns the sizes of team that the first stage may choose.
+fn first_sizes(pupil_count: Size, limits: Str) -> List<Size> {
+  var budget = ample_budget()
+  plan = plan_for(one_project(pupil_count, limits))
+  later = after_each(plan.stages, pupil_count, edit budget)
+  first = plan.stages[0]
+  first.sizes.filter(size => size > 0 and later[0].can_follow(first, 0, pupil_count, size))
+}
+
+test first_sizes {
+  8, "size 4"             => [4]
+  9, "size 4"             => []
+  9, "size 3-4"           => [3]
+  7, "size 1-4"           => [1, 2, 3, 4]
+  7, "size 1-4 teams 0-2" => [3, 4]
+  7, "size 1-4 teams 6-9" => [1, 2]
+}
