@@ -95,7 +95,7 @@ fn Plan.add_run(edit self, stage_starts: [Size], limits: Limits) {
       end_team,
       sizes,
       tally_limits: Limits { ..limits, least: max(limits.least - stages_left, 0) },
-      tally_cap: if stages_left == 0 { 0 } else { tally_cap },
+      tally_cap: if stages_left == 0 { 0 } else { min(tally_cap, position + 1) },
     })
   }
 }

@@ -22,5 +22,10 @@ test "a quota that can't be broken needs no tally" {
   loose = plan_for(one_project(4, "size 1 teams 0-4"))
   tight = plan_for(one_project(4, "size 1 teams 0-3"))
   expect loose.stages.map(stage => stage.tally_cap) == [0, 0, 0, 0]
-  expect tight.stages.map(stage => stage.tally_cap) == [3, 3, 3, 0]
+  expect tight.stages.map(stage => stage.tally_cap) == [1, 2, 3, 0]
+}
+
+test "an absurd quota doesn't need an absurd tally" {
+  plan = plan_for(one_project(3, "size 1 teams {Size.max_items()}"))
+  expect plan.stages.map(stage => stage.tally_cap) == [1, 2, 0]
 }
