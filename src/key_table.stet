@@ -9,8 +9,12 @@ const initial_slots = 16
 const prefetch_distance = 16
 
 // A slot is one word that holds the key's id plus 1, or 0 if the slot is free, and then the key.
-pub type KeyTable { width: Size, slot_count: Size, words: List<u64>, pub readonly count: Size }
-  where width >= 1
+pub type KeyTable {
+  pub readonly width: Size,
+  slot_count: Size,
+  words: List<u64>,
+  pub readonly count: Size,
+} where width >= 1
 
 pub fn KeyTable.new(width: Size, edit budget: Budget) -> KeyTable {
   words = free_slots(initial_slots, width, edit budget)

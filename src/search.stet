@@ -1,0 +1,117 @@
+// Goes through the stages from first to last, and finds every state that some choices lead to.
+// Choices that lead to the same state have the same endings, so those are only searched once.
+import ./budget { Budget }
+import ./choices { Choices }
+import ./frontier { Frontier, set_bit }
+import ./headcounts { Headcounts }
+import ./key_table { KeyTable }
+import ./plan { Plan }
+
+const word_bytes = 8
+const edge_bytes = 8
+const offset_bytes = 4
+
+// New states are looked up this many words at a time, so that their cache misses overlap.
+const batch_words = 1024
+
+// Making this choice leads to the state with this id in the next layer. Choice 0 takes no team, and
+// choice n takes the stage's nth.
+pub data Edge { choice: u32, target: u32 }
+
+// The states before one stage, and the edges that leave them. The first layer has one state, and so
+// does the end of the search. The paths from one to the other are the divisions. Other paths stop
+// short, at a state with no edges.
+pub type Layer { edges: List<Edge> = [], edge_ends: List<u32> = [] }
+
+pub fn Layer.state_count(self) -> Size { @edge_ends.size }
+
+// They're in rising order of choice.
+pub fn Layer.edges_from(self, state: Int) -> [Edge] {
+  @edges[if state == 0 { 0 } else { @edge_ends[state - 1] }..@edge_ends[state]]
+}
+
+pub fn Layer.free(take self, edit budget: Budget) {
+  budget.refund(@edges.size * edge_bytes + @edge_ends.size * offset_bytes)
+}
+
+// Returns a layer for each stage, or none if the class has no division.
+pub fn explore(plan: Plan, pupil_count: Size, edit budget: Budget) -> List<Layer>? {
+  frontier = try Frontier.of(plan, pupil_count, edit budget)
+  budget.spend(frontier.width * word_bytes)
+  var search = Search {
+    states: List.filled(frontier.width, u64(0)),
+    unfinished: pupil_count,
+    frontier,
+  }
+
+  var layers = List<Layer>()
+  for position, later in headcounts.after_each(plan.stages, pupil_count, edit budget) {
+    layers.push(search.advance(plan, position, later, edit budget))
+    if search.states.is_empty() { return none }
+  }
+
+  layers
+}
+
+type Search {
+  frontier: Frontier,
+  // The states before the next stage, end to end.
+  states: List<u64>,
+  // How many pupils still have their last chance to come.
+  unfinished: Size,
+}
+
+fn Search.advance(
+  edit self,
+  plan: Plan,
+  position: Int,
+  later: Headcounts,
+  edit budget: Budget,
+) -> Layer {
+  stage = plan.stages[position]
+  seats = @frontier.seats_by_stage[position]
+  width = @frontier.width
+  var choices = Choices.new(plan.teams, stage, seats, width, edit budget)
+
+  // The bits that the next state doesn't inherit.
+  var dropped = List.filled(width, u64(0))
+  dropped[0] = @frontier.tally_mask
+  for seat in seats {
+    if seat.is_last_chance { set_bit(edit dropped, seat.bit) }
+  }
+
+  var layer = Layer {}, next_states = KeyTable.new(width, edit budget)
+  var found = List<u32>(), batch = List<u64>()
+  for state in @states.chunks(width) {
+    tally = state[0] & @frontier.tally_mask
+    unplaced = @unfinished - (state.sum(word => word.count_ones()) - tally.count_ones())
+    choices.find(state, edit found, size => later.can_follow(stage, Int(tally), unplaced, size))
+
+    budget.spend(offset_bytes + found.size * edge_bytes)
+    for choice in found {
+      for i, word in state {
+        batch.push((word | choices.members[choice * width + i]) & ~dropped[i])
+      }
+
+      batch[batch.size - width] |= min(tally + u64(choice != 0), u64(stage.tally_cap))
+      layer.edges.push(Edge { choice, target: 0 })
+      if batch.size >= batch_words { layer.set_targets(edit batch, edit next_states, edit budget) }
+    }
+
+    layer.edge_ends.push(u32(layer.edges.size))
+  }
+
+  layer.set_targets(edit batch, edit next_states, edit budget)
+  choices.free(edit budget)
+  budget.refund(@states.take().size * word_bytes)
+  @states = next_states.into_keys(edit budget)
+  @unfinished -= seats.count(seat => seat.is_last_chance)
+  layer
+}
+
+// Empties the batch, which has the state that each of the newest edges leads to.
+fn Layer.set_targets(edit self, edit batch: List<u64>, edit states: KeyTable, edit budget: Budget) {
+  edit newest = @edges[@edges.size - batch.size / states.width..]
+  states.add_all(batch, edit budget, (position, id) => { newest[position].target = id })
+  batch.clear()
+}

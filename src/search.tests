@@ -1,0 +1,30 @@
+import ./helpers { ample_budget, as_model, one_project, plan_for }
+import ./model { ModelDivision, random_class }
+
+fn paths(plan: Plan, layers: [Layer], position: Int, state: Int) -> List<ModelDivision> {
+  if position == layers.size { return [[]] }
+  layers[position].edges_from(state).flat_map(edge => {
+    endings = paths(plan, layers, position + 1, edge.target)
+    if edge.choice == 0 { return endings }
+    team = as_model(plan.teams.team(plan.stages[position].first_team + edge.choice - 1))
+    endings.map(ending => (ending + [team]).sorted())
+  })
+}
+
+test "the paths through the layers are the model's divisions" {
+  class = random_class(each(0..500))
+  plan = plan_for(class.file())
+  var budget = ample_budget()
+  match explore(plan, class.wishes.size, edit budget) {
+    some(layers) => expect paths(plan, layers, 0, 0).sorted() == class.divisions()
+    none => expect class.divisions().is_empty()
+  }
+}
+
+test "choices that place the same pupils lead to one state" {
+  var budget = ample_budget()
+  layers = explore(plan_for(one_project(6, "size 2")), 6, edit budget) else panic("it has 15")
+
+  // For example, once the first three are placed, so are one or all of the other three: 4 states.
+  expect layers.map(layer => layer.state_count()) == [1, 5, 7, 4, 2]
+}
