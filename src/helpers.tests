@@ -1,5 +1,6 @@
 import ./budget { Budget, max_limit }
 import ./class_file
+import ./diagram { Diagram }
 import ./model { ModelTeam }
 import ./plan { Plan }
 import ./rules { Team }
@@ -13,6 +14,11 @@ pub fn as_model(team: Team) -> ModelTeam {
 pub fn plan_for(file: Str) -> Plan {
   var budget = ample_budget()
   Plan.new(class_file.parse(file), edit budget)
+}
+
+pub fn diagram_for(file: Str) -> Diagram {
+  var budget = ample_budget()
+  Diagram.new(class_file.parse(file), edit budget)
 }
 
 // Returns a class file in which pupils s0, s1 and so on all want the one project, Art.

@@ -54,6 +54,8 @@ pub fn Plan.new(class: Class, edit budget: Budget) -> Plan {
   plan
 }
 
+pub fn Plan.into_teams(take self) -> TeamList { take @teams }
+
 // Returns the limits on a project's number of teams, or none if its pupils couldn't break them.
 fn quota(project: Project, sign_ups: Size) -> Limits? {
   limits = project.team_count

@@ -1,0 +1,35 @@
+import ./helpers { as_model, diagram_for, one_project }
+import ./model { ModelDivision, random_class }
+
+fn Diagram.endings(self, id: NodeId) -> List<ModelDivision> {
+  if id == dead_end { return [] }
+  if id == complete { return [[]] }
+  node = @nodes[id]
+  team = as_model(@teams.team(node.team))
+  @endings(node.high).map(ending => (ending + [team]).sorted()) + @endings(node.low)
+}
+
+fn Diagram.expect_reduced(self) {
+  var seen = Set<Node>(), reached = Set.of([@root])
+  for id in reverse terminal_count..@nodes.size {
+    node = @nodes[id]
+    expect reached.has(u32(id)) and not seen.has(node) and node.high != dead_end
+    seen.add(node)
+    for child in [node.low, node.high] {
+      expect child < id and (child < terminal_count or @nodes[child].team > node.team)
+      reached.add(child)
+    }
+  }
+}
+
+test "the diagram has the model's divisions, and no node to spare" {
+  class = random_class(each(0..500))
+  diagram = diagram_for(class.file())
+  expect diagram.endings(diagram.root).sorted() == class.divisions()
+  diagram.expect_reduced()
+}
+
+test "states with different tallies share the endings that they have in common" {
+  limits = each("size 1-4 teams 0-5", "size 1-4 teams 3-6", "size 1-4 teams 4-9")
+  diagram_for(one_project(9, limits)).expect_reduced()
+}
