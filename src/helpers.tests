@@ -25,3 +25,9 @@ pub fn diagram_for(file: Str) -> Diagram {
 pub fn one_project(pupil_count: Size, limits: Str) -> Text {
   "project Art {limits}\n" + List.filled_by(pupil_count, id => "pupil s{id} wants Art\n").join("")
 }
+
+// Returns a class file in which each pupil works alone on either of two projects.
+pub fn two_ways_each(pupil_count: Size) -> Text {
+  pupils = List.filled_by(pupil_count, id => "pupil s{id} wants Art Music\n")
+  "project Art size 1\nproject Music size 1\n" + pupils.join("")
+}
