@@ -1,22 +1,44 @@
-// teams CLASS
+// teams CLASS [QUESTION...]
 //
-// Reads a class file, and answers questions about the ways to divide the class into teams.
+// Builds the diagram of a class's divisions once, and then answers questions from it.
 import cli
 import io
+import printf
+import settings
 import system
+import ./budget { MemoryLimit }
 import ./class_file
+import ./divisions { Divisions }
+import ./session { Session }
 
 // Counts, filters and draws the divisions of a class into project teams.
-data Options { class_file: cli.File }
-
-Options is cli.Cli { class_file as "CLASS" }
-
-const exit_bad_input: u8 = 2
-
-// Prints the message on standard error, with any control characters escaped, and returns the code.
-fn report(exit_code: u8, message: Str) -> u8 {
-  io.report(exit_code, "teams: {system.unquoted_line(message)}")
+data Options {
+  class_file: cli.File,  // the projects, the pupils and the pairs to keep apart
+  questions: List<Text>,  // such as count, or help for a list. With none, reads standard input
+  memory: Memory = Memory { bytes: 1 << 30 },  // refuse a class that needs more than this
 }
+
+Options is cli.Cli {
+  class_file as "CLASS", questions as "QUESTION", memory as "--memory SIZE"
+}
+
+type Memory { bytes: MemoryLimit }
+
+Memory is Shown {
+  fn text(self) -> Text { printf.format_size(@bytes, :binary) }
+}
+
+Memory is FromText {
+  misfit = "must be a size such as 500M, and at most 32G"
+
+  fn read(text: Str) -> Memory? {
+    Memory { bytes: try MemoryLimit.of(try settings.SizeBase.binary.parse_size(text)) }
+  }
+}
+
+const exit_bad_question: u8 = 1
+const exit_bad_input: u8 = 2
+const exit_too_complex: u8 = 3
 
 fn main() -> u8 {
   options = cli.read<Options>("teams") catch e { return cli.report(e) }
@@ -25,6 +47,54 @@ fn main() -> u8 {
     return report(exit_bad_input, "{options.class_file}: {e}")
   }
 
-  Console.print(class.pupils.size.with_noun("pupil", "pupils"))
+  divisions = Divisions.new(class, options.memory.bytes) catch _ {
+    return report(
+      exit_too_complex,
+      "the class is too complex for the --memory limit of {options.memory}",
+    )
+  }
+
+  var session = Session.new(divisions)
+  if options.questions.is_empty() {
+    return answer_stdin(edit session) catch e { report(exit_bad_input, "{e}") }
+  }
+
+  for question in options.questions {
+    if not answer(edit session, question) { return exit_bad_question }
+  }
+
   0
+}
+
+// Someone at a terminal can try a refused question again. A script is stopped, since its later
+// questions may depend on that one.
+fn answer_stdin(edit session: Session) -> u8 {
+  is_interactive = Terminal.is_terminal(:input)
+  var input = io.stdin()
+  if is_interactive {
+    io.print_error("Ready. Type help for the questions, or Ctrl-D to leave.")
+  }
+
+  while input.read_line() is some(line) {
+    if not answer(edit session, line.utf8_lossy()) and not is_interactive {
+      return exit_bad_question
+    }
+  }
+
+  0
+}
+
+// Returns false if the question was refused.
+fn answer(edit session: Session, question: Str) -> Bool {
+  session.answer(question) catch e {
+    _ = report(exit_bad_question, "{question}: {e}")
+    return false
+  }
+
+  true
+}
+
+// Prints the message on standard error, with any control characters escaped, and returns the code.
+fn report(exit_code: u8, message: Str) -> u8 {
+  io.report(exit_code, "teams: {system.unquoted_line(message)}")
 }

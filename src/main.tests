@@ -1,5 +1,6 @@
 // These tests run the real main on a simulated machine.
-import server/scenarios { CommandResult, run_command }
+import server/scenarios { CommandResult, becomes_true, run_command, start_command, write_file }
+import ./helpers { one_project }
 
 const four = """
   project Robots size 2
@@ -19,9 +20,41 @@ fn refused(exit_code: u8, message: Str) -> CommandResult {
   CommandResult { exit_code, stderr: "teams: {message}\n" }
 }
 
-test "a class is read" with scenarios {
+fn printed(lines: [Str]) -> CommandResult { CommandResult { stdout: lines.join("\n") + "\n" } }
+
+test "questions come from the command line, or else from standard input" with scenarios {
   with_tool(() => {
-    expect run_command("four") == CommandResult { stdout: "4 pupils\n" }
+    expect run_command("four count", input: "help") == printed(["3 divisions"])
+    expect run_command("four", input: "count\n\n# Again\ncount")
+      == printed(["3 divisions", "3 divisions"])
+    expect run_command("four help").stdout.contains("how many divisions remain")
+  })
+}
+
+test "a script stops at a question that's refused" with scenarios {
+  with_tool(() => {
+    refusal = refused(1, "cuont: that isn't a question, and help lists those that are")
+    expect run_command("four cuont count") == refusal
+    expect run_command("four", input: "cuont\ncount\n") == refusal
+  })
+}
+
+test "someone at a terminal can go on after a question that's refused" with scenarios {
+  with_tool(() => {
+    process = start_command("four", has_terminal: true)
+    process.type_text("cuont\ncount\n")
+    expect becomes_true(1s, () => process.terminal_output().contains("3 divisions"))
+  })
+}
+
+test "a class that's too complex is refused, with no count" with scenarios {
+  with_tool(() => {
+    write_file("twelve", one_project(12, "size 3"))
+    expect run_command("twelve count --memory 1M") == printed(["15400 divisions"])
+    expect run_command("twelve count --memory 20K")
+      == refused(3, "the class is too complex for the --memory limit of 20.0 KiB")
+    expect run_command("twelve count --memory 33G").exit_code == 2
+    expect run_command("twelve count --memory lots").exit_code == 2
   })
 }
 

@@ -19,8 +19,8 @@ expect_text() {
 }
 
 printf 'project Art size 1-2\npupil Ann wants Art\npupil Bo wants Art\n' > class
-echo '2 pupils' > expected
-expect_exit 0 "$PROGRAM" class
+echo '2 divisions' > expected
+expect_exit 0 "$PROGRAM" class count
 diff expected out
 
 expect_exit 2 "$PROGRAM" missing
