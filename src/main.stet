@@ -8,6 +8,7 @@ import settings
 import system
 import ./budget { MemoryLimit }
 import ./class_file
+import ./dice { Dice }
 import ./divisions { Divisions }
 import ./session { Session }
 
@@ -16,6 +17,7 @@ data Options {
   class_file: cli.File,  // the projects, the pupils and the pairs to keep apart
   questions: List<Text>,  // such as count, or help for a list. With none, reads standard input
   memory: Memory = Memory { bytes: 1 << 30 },  // refuse a class that needs more than this
+  seed: Int?,  // make the draws repeatable
 }
 
 Options is cli.Cli {
@@ -54,7 +56,7 @@ fn main() -> u8 {
     )
   }
 
-  var session = Session.new(divisions)
+  var session = Session.new(divisions, Dice.new(options.seed))
   if options.questions.is_empty() {
     return answer_stdin(edit session) catch e { report(exit_bad_input, "{e}") }
   }

@@ -65,3 +65,39 @@ test "a class file that's missing or wrong is refused" with scenarios {
       == refused(2, "typo: line 2: a line begins with project, pupil or apart")
   })
 }
+
+test "show takes the numbers from 1 up to the count" with scenarios {
+  with_tool(() => {
+    expect run_command("four 'show 1'")
+      == printed(["Division 1 of 3", "  Robots: Ann Cy", "  Robots: Bo Di"])
+    expect run_command("four 'show 2'")
+      == printed(["Division 2 of 3", "  Robots: Bo Di", "  Garden: Ann Cy"])
+    expect run_command("four 'show 3'")
+      == printed(["Division 3 of 3", "  Robots: Ann Di", "  Robots: Bo Cy"])
+    for number in ["0", "4", "-1", "one", "18446744073709551617"] {
+      expect run_command("four", input: "show {number}")
+        == refused(1, "show {number}: the divisions are numbered from 1 to 3")
+    }
+  })
+}
+
+test "a draw is the division that has its number, and a seed repeats it" with scenarios {
+  with_tool(() => {
+    drawn = run_command("four draw")
+    expect run_command("four", input: "show {drawn.stdout.words().list()[1]}") == drawn
+
+    draws = "draw\n".repeat(40)
+    seeded = run_command("four --seed 7", input: draws)
+    expect [1, 2, 3].all(number => seeded.stdout.contains("Division {number} of 3"))
+    expect run_command("four --seed 7", input: draws) == seeded
+    expect run_command("four --seed 8", input: draws) != seeded
+  })
+}
+
+test "a class with no divisions has a count, but nothing to draw" with scenarios {
+  with_tool(() => {
+    write_file("odd", one_project(5, "size 2"))
+    expect run_command("odd count") == printed(["0 divisions"])
+    expect run_command("odd draw") == refused(1, "draw: the class has no divisions")
+  })
+}
