@@ -61,10 +61,12 @@ pub fn Class.find_project(self, name: Str) -> ProjectId {
   @project_ids.get(unicode.name_key(name)) else fail NameError.unknown_project(name)
 }
 
+pub fn Class.find_pupil(self, name: Str) -> PupilId {
+  @pupil_ids.get(unicode.name_key(name)) else fail NameError.unknown_pupil(name)
+}
+
 pub fn Class.find_pupils(self, names: [Str]) -> List<PupilId> {
-  find_distinct(names, name => {
-    @pupil_ids.get(unicode.name_key(name)) else fail NameError.unknown_pupil(name)
-  })
+  find_distinct(names, name => @find_pupil(name))
 }
 
 fn find_distinct(names: [Str], find: fn(Str) -> u32 fails NameError) -> List<u32> {

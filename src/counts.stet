@@ -21,6 +21,12 @@ pub fn Counts.new(nodes: [Node], is_open: [Bool], edit budget: Budget) -> Counts
 
 pub fn Counts.at(self, id: NodeId) -> Nat { Nat.from_limbs(@limbs[id * @width..][..@width]) }
 
+// No team may be open now that wasn't at first. Then no count is larger than it was, so they all
+// fit.
+pub fn Counts.recount(edit self, nodes: [Node], is_open: [Bool]) {
+  if not @fill(nodes, is_open) { panic("closing teams made a count larger") }
+}
+
 // Returns false if some count doesn't fit.
 fn Counts.fill(edit self, nodes: [Node], is_open: [Bool]) -> Bool {
   add_up(edit @limbs, @width, nodes, is_open)

@@ -1,17 +1,29 @@
 // The divisions of a class that remain, and what can be asked about them.
+//
+// A division places each pupil once, so it has a given team exactly when it has no other team with
+// any of those pupils. Fixing a team therefore just closes the high edges of its rivals' nodes.
+// That needs no new nodes, so it can't run out of memory, and it's easily undone.
 import big { Nat }
 import ./budget { Budget, MemoryLimit }
-import ./class { Class }
+import ./class { Class, PupilId }
 import ./counts { Counts }
 import ./diagram { Diagram, complete }
-import ./rules { Team }
+import ./rules { Team, TeamFault }
 
 pub type Divisions {
   pub readonly class: Class,
   diagram: Diagram,
+  fixed: List<Team> = [],
+  // For each allowed team, false if it would take a pupil away from a fixed one.
   is_open: List<Bool>,
   counts: Counts,
 }
+
+pub type FixError =
+  | not_allowed(TeamFault)
+  | already_fixed(PupilId)
+  | not_fixed(PupilId)
+  | leaves_none
 
 // Fails with TooComplex unless the whole diagram and its counts fit within the limit.
 pub fn Divisions.new(take class: Class, limit: MemoryLimit) -> Divisions {
@@ -50,4 +62,40 @@ pub fn Divisions.at(self, index: Nat) -> List<Team> {
   }
 
   teams
+}
+
+// Keeps just the divisions that have this team. If there are none, it fails and changes nothing.
+pub fn Divisions.fix(edit self, take team: Team) {
+  if rules.team_fault(@class, team) is some(fault) { fail FixError.not_allowed(fault) }
+  for pupil in team.members {
+    if @fixed.any(other => other.members.has(pupil)) { fail FixError.already_fixed(pupil) }
+  }
+
+  team.members.sort()
+  @fixed.push(team)
+  @filter()
+  if @count().is_zero() {
+    @fixed.pop()
+    @filter()
+    fail FixError.leaves_none
+  }
+}
+
+pub fn Divisions.unfix(edit self, pupil: PupilId) {
+  position = @fixed.find_where(team => team.members.has(pupil)) else fail FixError.not_fixed(pupil)
+  @fixed.remove(position)
+  @filter()
+}
+
+fn Divisions.filter(edit self) {
+  teams = @diagram.teams
+  for id in 0..teams.count() {
+    members = teams.members(id)
+    @is_open[id] = @fixed.all(team => {
+      is_same = team.project == teams.project(id) and team.members == members
+      is_same or not members.any(pupil => team.members.has(pupil))
+    })
+  }
+
+  @counts.recount(@diagram.nodes, @is_open)
 }

@@ -1,7 +1,8 @@
+import random
 import ./budget { TooComplex, max_limit }
 import ./class_file
 import ./helpers { as_model, two_ways_each }
-import ./model { ModelDivision, random_class }
+import ./model { ModelDivision, ModelTeam, random_class }
 
 fn divisions_of(file: Str) -> Divisions { Divisions.new(class_file.parse(file), max_limit) }
 
@@ -40,4 +41,43 @@ test "indexes stay apart beyond 64 bits" {
   for team in divisions_of(two_ways_each(130)).at(index) {
     expect index.has_bit(129 - team.members[0]) == (team.project == 1)
   }
+}
+
+fn from_model(team: ModelTeam) -> Team {
+  Team { project: u32(team.0), members: team.1.reversed().map(member => u32(member)) }
+}
+
+test "after any fixing and unfixing, the divisions with every fixed team remain" {
+  seed = each(0..200)
+  class = random_class(seed)
+  (allowed, all) = (class.teams(), class.divisions())
+  var divisions = divisions_of(class.file()), fixed = List<ModelTeam>(), rng = random.new(seed)
+  for _ in 0..8 {
+    team = rng.choice(allowed) else return
+    if rng.chance(0.75) {
+      if all.any(division => (fixed + [team]).all(wanted => division.has(wanted)))
+          and not fixed.has(team) {
+        divisions.fix(from_model(team))
+        fixed.push(team)
+      } else {
+        expect divisions.fix(from_model(team)) fails :leaves_none | :already_fixed(_)
+      }
+    } else if fixed.find_where(other => other.1.has(team.1[0])) is some(position) {
+      divisions.unfix(u32(team.1[0]))
+      fixed.remove(position)
+    } else {
+      expect divisions.unfix(u32(team.1[0])) fails :not_fixed(_)
+    }
+
+    remaining = all.filter(division => fixed.all(wanted => division.has(wanted)))
+    expect divisions.list() == remaining
+  }
+}
+
+test "fixing a team halves a count of several limbs, and unfixing restores it" {
+  var divisions = divisions_of(two_ways_each(128))
+  divisions.fix(Team { project: 1, members: [70] })
+  expect divisions.count() == Nat.from_u64(2).pow(127)
+  divisions.unfix(70)
+  expect divisions.count() == Nat.from_u64(2).pow(128)
 }

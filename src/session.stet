@@ -3,16 +3,22 @@ import big { Nat }
 import ./class { PupilId }
 import ./class_file
 import ./dice { Dice }
-import ./divisions { Divisions }
+import ./divisions { Divisions, FixError }
 import ./rules { Team }
 
 const help = """
   count                 how many divisions remain
   show NUMBER           the division with this number, from 1 up to the count
   draw                  one of the remaining divisions, each as likely as any other
+  fix PROJECT PUPIL...  keep only the divisions that have this team, and number them afresh
+  unfix PUPIL           release the fixed team that this pupil is in
   """
 
-pub type QuestionError = unknown_question | bad_number(count: Nat) | no_divisions
+pub type QuestionError =
+  | unknown_question
+  | bad_number(count: Nat)
+  | no_divisions
+  | refused_change(reason: Text)
 
 QuestionError is Shown {
   fn text(self) -> Text {
@@ -20,6 +26,7 @@ QuestionError is Shown {
       :unknown_question => "that isn't a question, and help lists those that are"
       :bad_number(count) => "the divisions are numbered from 1 to {count}"
       :no_divisions => "the class has no divisions"
+      :refused_change(reason) => reason
     }
   }
 }
@@ -30,12 +37,15 @@ pub fn Session.new(take divisions: Divisions, dice: Dice) -> Session { Session {
 
 // A question that's refused prints nothing and changes nothing.
 pub fn Session.answer(edit self, question: Str) {
-  match class_file.words(question) {
+  words = class_file.words(question)
+  match words {
     [] => {}
     ["help"] => Console.print(help)
     ["count"] => @print_count()
     ["show", number] => @show(number)
     ["draw"] => @print_division(@dice.below(@nonzero_count()))
+    ["fix", project, _, ..] => @fix(project, words[2..])
+    ["unfix", pupil] => @unfix(pupil)
     else => fail QuestionError.unknown_question
   }
 }
@@ -65,10 +75,34 @@ fn Session.print_division(self, index: Nat) {
   for team in teams { Console.print("  {@describe(team)}") }
 }
 
+fn Session.fix(edit self, project: Str, pupils: [Str]) {
+  class = @divisions.class
+  team = Team { project: class.find_project(project), members: class.find_pupils(pupils) }
+  @divisions.fix(team) catch e { fail QuestionError.refused_change(@explain(e)) }
+  @print_count()
+}
+
+fn Session.unfix(edit self, name: Str) {
+  pupil = @divisions.class.find_pupil(name)
+  @divisions.unfix(pupil) catch e { fail QuestionError.refused_change(@explain(e)) }
+  @print_count()
+}
+
+fn Session.explain(self, refusal: FixError) -> Text {
+  match refusal {
+    :not_allowed(:wrong_size) => "the project doesn't allow a team of that size"
+    :not_allowed(:not_signed_up(pupil)) => "{@name(pupil)} didn't sign up for that project"
+    :not_allowed(:kept_apart(one, other)) => "{@name(one)} and {@name(other)} must be kept apart"
+    :already_fixed(pupil) => "{@name(pupil)} is already in a fixed team"
+    :not_fixed(pupil) => "{@name(pupil)} isn't in a fixed team"
+    :leaves_none => "no remaining division has that team"
+  }
+}
+
 fn Session.describe(self, team: Team) -> Text {
   "{@divisions.class.projects[team.project].name}: {@names(team.members)}"
 }
 
-fn Session.names(self, pupils: [PupilId]) -> Text {
-  pupils.map(pupil => @divisions.class.pupils[pupil].name).join(" ")
-}
+fn Session.names(self, pupils: [PupilId]) -> Text { pupils.map(pupil => @name(pupil)).join(" ") }
+
+fn Session.name(self, pupil: PupilId) -> Str { @divisions.class.pupils[pupil].name }
