@@ -21,6 +21,10 @@ pub fn Counts.new(nodes: [Node], is_open: [Bool], edit budget: Budget) -> Counts
 
 pub fn Counts.at(self, id: NodeId) -> Nat { Nat.from_limbs(@limbs[id * @width..][..@width]) }
 
+pub inline fn Counts.is_zero(self, id: NodeId) -> Bool {
+  @limbs[id * @width..][..@width].all(limb => limb == 0)
+}
+
 // No team may be open now that wasn't at first. Then no count is larger than it was, so they all
 // fit.
 pub fn Counts.recount(edit self, nodes: [Node], is_open: [Bool]) {

@@ -7,8 +7,15 @@ import big { Nat }
 import ./budget { Budget, MemoryLimit }
 import ./class { Class, PupilId }
 import ./counts { Counts }
-import ./diagram { Diagram, complete }
+import ./diagram { Diagram, complete, terminal_count }
 import ./rules { Team, TeamFault }
+import ./team_list { TeamId }
+
+// The most memory that a question needs: a flag for each node, and for each team two flags, an id
+// and room to sort it. It's set aside at the start, so that a class that's accepted can be asked
+// anything.
+const question_bytes_per_node = 1
+const question_bytes_per_team = 10
 
 pub type Divisions {
   pub readonly class: Class,
@@ -29,7 +36,9 @@ pub type FixError =
 pub fn Divisions.new(take class: Class, limit: MemoryLimit) -> Divisions {
   var budget = Budget.new(limit)
   diagram = Diagram.new(class, edit budget)
-  budget.spend(diagram.teams.count())
+  budget.spend(diagram.nodes.size * question_bytes_per_node)
+  budget.spend(diagram.teams.count() * question_bytes_per_team)
+  budget.spend(class.pupils.size * class.pupils.size)  // This is for the table of partners.
   is_open = List.filled(diagram.teams.count(), true)
   counts = Counts.new(diagram.nodes, is_open, edit budget)
   Divisions { class, diagram, is_open, counts }
@@ -62,6 +71,53 @@ pub fn Divisions.at(self, index: Nat) -> List<Team> {
   }
 
   teams
+}
+
+// Visits every allowed team, or just those that are in a remaining division, in the class's order.
+pub fn Divisions.each_team(self, only_possible: Bool, visit: fn(Team)) {
+  teams = @diagram.teams
+  var ids = List<TeamId>()
+  for id, is_possible in @possible_teams() {
+    if is_possible or not only_possible { ids.push(u32(id)) }
+  }
+
+  ids.sort_with(
+    (a, b) => (teams.project(a), teams.members(a)) < (teams.project(b), teams.members(b))
+  )
+  for id in ids { visit(teams.team(id)) }
+}
+
+// Returns a table of whether two different pupils share a team in some remaining division.
+pub fn Divisions.partners(self) -> List<List<Bool>> {
+  pupil_count = @class.pupils.size
+  var partners = List.filled(pupil_count, List.filled(pupil_count, false))
+  for id, is_possible in @possible_teams() {
+    if not is_possible { continue }
+    members = @diagram.teams.members(id)
+    for pupil in members {
+      for other in members { partners[pupil][other] = other != pupil }
+    }
+  }
+
+  partners
+}
+
+// Returns whether each team is in a remaining division. It is if one of its nodes can be reached
+// from the root by open edges, and has an ending below its high edge.
+fn Divisions.possible_teams(self) -> List<Bool> {
+  nodes = @diagram.nodes
+  var is_possible = List.filled(@is_open.size, false), is_reached = List.filled(nodes.size, false)
+  is_reached[@diagram.root] = true
+  for id in reverse terminal_count..nodes.size {
+    if not is_reached[id] { continue }
+    node = nodes[id]
+    is_reached[node.low] = true
+    if not @is_open[node.team] { continue }
+    is_reached[node.high] = true
+    is_possible[node.team] = is_possible[node.team] or not @counts.is_zero(node.high)
+  }
+
+  is_possible
 }
 
 // Keeps just the divisions that have this team. If there are none, it fails and changes nothing.

@@ -47,6 +47,12 @@ fn from_model(team: ModelTeam) -> Team {
   Team { project: u32(team.0), members: team.1.reversed().map(member => u32(member)) }
 }
 
+fn Divisions.teams(self, only_possible: Bool) -> List<ModelTeam> {
+  var teams = List<ModelTeam>()
+  @each_team(only_possible, team => teams.push(as_model(team)))
+  teams
+}
+
 test "after any fixing and unfixing, the divisions with every fixed team remain" {
   seed = each(0..200)
   class = random_class(seed)
@@ -71,6 +77,15 @@ test "after any fixing and unfixing, the divisions with every fixed team remain"
 
     remaining = all.filter(division => fixed.all(wanted => division.has(wanted)))
     expect divisions.list() == remaining
+
+    possible = allowed.filter(candidate => remaining.any(division => division.has(candidate)))
+    expect divisions.teams(only_possible: true) == possible
+    expect divisions.teams(only_possible: false) == allowed
+    for pupil, row in divisions.partners() {
+      expect row == List.filled_by(class.wishes.size, other => {
+        other != pupil and possible.any(((_, members)) => members.has(pupil) and members.has(other))
+      })
+    }
   }
 }
 

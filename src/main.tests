@@ -133,3 +133,24 @@ test "a team that can't be fixed is refused, with the reason" with scenarios {
       == "teams: fix Robots Bo Cy: Cy is already in a fixed team\n"
   })
 }
+
+// Cy and Di are an allowed team, but they would leave Ann with Bo.
+test "partners and teams go by whole divisions" with scenarios {
+  with_tool(() => {
+    expect run_command("four partners")
+      == printed(["Ann: Cy Di", "Bo: Cy Di", "Cy: Ann Bo", "Di: Ann Bo"])
+    expect run_command("four 'fix Robots Bo Di' 'partners Cy' teams") == printed([
+      "2 divisions",
+      "Cy: Ann",
+      "Robots: Ann Cy",
+      "Robots: Bo Di",
+      "Garden: Ann Cy",
+      "3 teams",
+    ])
+    expect run_command("four 'teams all'").stdout
+      .ends_with("Robots: Cy Di\nGarden: Ann Cy\n6 teams\n")
+
+    write_file("odd", one_project(5, "size 2"))
+    expect run_command("odd 'partners s0' teams") == printed(["s0: (nobody)", "0 teams"])
+  })
+}

@@ -8,6 +8,9 @@ import ./rules { Team }
 
 const help = """
   count                 how many divisions remain
+  partners [PUPIL...]   who can still work with each pupil, or with these
+  teams                 the teams that are in a remaining division
+  teams all             every allowed team, even one that's in no division
   show NUMBER           the division with this number, from 1 up to the count
   draw                  one of the remaining divisions, each as likely as any other
   fix PROJECT PUPIL...  keep only the divisions that have this team, and number them afresh
@@ -42,6 +45,9 @@ pub fn Session.answer(edit self, question: Str) {
     [] => {}
     ["help"] => Console.print(help)
     ["count"] => @print_count()
+    ["partners", ..] => @print_partners(words[1..])
+    ["teams"] => @print_teams(only_possible: true)
+    ["teams", "all"] => @print_teams(only_possible: false)
     ["show", number] => @show(number)
     ["draw"] => @print_division(@dice.below(@nonzero_count()))
     ["fix", project, _, ..] => @fix(project, words[2..])
@@ -53,6 +59,28 @@ pub fn Session.answer(edit self, question: Str) {
 fn Session.print_count(self) {
   count = @divisions.count()
   Console.print(if count == Nat.from_u64(1) { "1 division" } else { "{count} divisions" })
+}
+
+fn Session.print_partners(self, names: [Str]) {
+  everyone = List.filled_by(@divisions.class.pupils.size, id => u32(id))
+  pupils = if names.is_empty() { everyone } else { @divisions.class.find_pupils(names) }
+  are_partners = @divisions.partners()
+  for pupil in pupils {
+    partners = everyone.filter(other => are_partners[pupil][other])
+    Console.print(
+      "{@name(pupil)}: {if partners.is_empty() { "(nobody)" } else { @names(partners) }}"
+    )
+  }
+}
+
+fn Session.print_teams(self, only_possible: Bool) {
+  var count = 0
+  @divisions.each_team(only_possible, team => {
+    Console.print(@describe(team))
+    count += 1
+  })
+
+  Console.print(count.with_noun("team", "teams"))
 }
 
 fn Session.nonzero_count(self) -> Nat {
