@@ -63,7 +63,8 @@ fn Session.print_count(self) {
 
 fn Session.print_partners(self, names: [Str]) {
   everyone = List.filled_by(@divisions.class.pupils.size, id => u32(id))
-  pupils = if names.is_empty() { everyone } else { @divisions.class.find_pupils(names) }
+  named = @divisions.class.find_pupils(names)
+  pupils = if named.is_empty() { everyone[..] } else { named[..] }
   are_partners = @divisions.partners()
   for pupil in pupils {
     partners = everyone.filter(other => are_partners[pupil][other])
