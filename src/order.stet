@@ -1,4 +1,6 @@
-// The order in which projects and pupils are decided. Any order gives the same divisions.
+// The order in which projects and pupils are decided. Any order gives the same divisions, but each
+// pupil who has some projects decided and some to come can double the number of states. So this
+// order tries to keep few pupils waiting in between.
 import ./class { Class, ProjectId, PupilId }
 
 pub type Order {
@@ -16,7 +18,7 @@ pub fn Order.new(class: Class) -> Order {
     for project in pupil.projects { signed_up[project].push(u32(id)) }
   }
 
-  projects = List.filled_by(class.projects.size, id => u32(id))
+  projects = order_projects(class, signed_up)
   var last_positions = List.filled(class.pupils.size, 0)
   for position, project in projects {
     for pupil in signed_up[project] { last_positions[pupil] = position }
@@ -24,6 +26,24 @@ pub fn Order.new(class: Class) -> Order {
 
   for edit pupils in signed_up { pupils.sort_by(pupil => last_positions[pupil]) }
   Order { projects, signed_up, last_positions }
+}
+
+// Repeatedly takes the project that leaves the fewest pupils waiting.
+fn order_projects(class: Class, signed_up: [List<PupilId>]) -> List<ProjectId> {
+  var ordered = List<ProjectId>(), decided_counts = List.filled(class.pupils.size, 0)
+  var undecided = List.filled_by(class.projects.size, id => u32(id))
+  loop {
+    best = undecided.find_min_by(project => signed_up[project].sum(pupil => {
+      starts_waiting = decided_counts[pupil] == 0
+      stops_waiting = decided_counts[pupil] + 1 == class.pupils[pupil].projects.size
+      Int(starts_waiting) - Int(stops_waiting)
+    }))
+
+    position = best else return ordered
+    next = undecided.remove(position)
+    for pupil in signed_up[next] { decided_counts[pupil] += 1 }
+    ordered.push(next)
+  }
 }
 
 // Returns the pupils whose last project this is.
