@@ -33,6 +33,8 @@ pub fn Counts.recount(edit self, nodes: [Node], is_open: [Bool]) {
 
 // Returns false if some count doesn't fit.
 fn Counts.fill(edit self, nodes: [Node], is_open: [Bool]) -> Bool {
+  // Most counts are one limb, and the constant gives them a copy with no inner loop.
+  if @width == 1 { return add_up(edit @limbs, 1, nodes, is_open) }
   add_up(edit @limbs, @width, nodes, is_open)
 }
 

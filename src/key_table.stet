@@ -33,7 +33,9 @@ pub fn KeyTable.add(edit self, key: [u64], edit budget: Budget) -> u32 {
 // `add` once the table has outgrown the cache, since it fetches the slots of later keys early.
 pub inline fn KeyTable.add_all(edit self, keys: [u64], edit budget: Budget, visit: fn(Int, u32)) {
   @make_room(keys.size / @width, edit budget)
-  @insert_all(keys, @width, visit)
+
+  // Most keys are one word, and the constant gives them a copy with no inner loops.
+  if @width == 1 { @insert_all(keys, 1, visit) } else { @insert_all(keys, @width, visit) }
 }
 
 // Frees the table, and returns its keys end to end, in the order of their ids. They stay paid for.
