@@ -6,6 +6,14 @@ pub const max_limit = 32 << 30
 
 pub type MemoryLimit = Int where 0 <= it <= max_limit
 
+// The allocator holds on to some freed blocks, which were measured at up to 75 MiB.
+const allocator_margin = 96 << 20
+
+// Returns how much of the process's memory limit the tables may have.
+pub fn share_for_tables(limit: MemoryLimit) -> MemoryLimit {
+  limit - min(limit / 2, allocator_margin)
+}
+
 pub data TooComplex {}
 
 pub type Budget { pub readonly limit: MemoryLimit, pub readonly used: Size }
@@ -27,6 +35,9 @@ pub fn Budget.refund(edit self, bytes: Size) {
 
   @used -= bytes
 }
+
+expect share_for_tables(64 << 20) == 32 << 20
+expect share_for_tables(1024 << 20) == 928 << 20
 
 test "the whole limit can be spent, and no more until some is refunded" {
   var budget = Budget.new(100)

@@ -4,7 +4,7 @@
 // any of those pupils. Fixing a team therefore just closes the high edges of its rivals' nodes.
 // That needs no new nodes, so it can't run out of memory, and it's easily undone.
 import big { Nat }
-import ./budget { Budget, MemoryLimit }
+import ./budget { Budget, MemoryLimit, share_for_tables }
 import ./class { Class, PupilId }
 import ./counts { Counts }
 import ./diagram { Diagram, complete, terminal_count }
@@ -34,7 +34,7 @@ pub type FixError =
 
 // Fails with TooComplex unless the whole diagram and its counts fit within the limit.
 pub fn Divisions.new(take class: Class, limit: MemoryLimit) -> Divisions {
-  var budget = Budget.new(limit)
+  var budget = Budget.new(share_for_tables(limit))
   diagram = Diagram.new(class, edit budget)
   budget.spend(diagram.nodes.size * question_bytes_per_node)
   budget.spend(diagram.teams.count() * question_bytes_per_team)
