@@ -1,5 +1,5 @@
 import ./helpers { as_model, one_project, plan_for }
-import ./model { ModelTeam, random_class }
+import ./model { ModelClass, ModelProject, ModelTeam, random_class }
 
 fn Plan.teams_in(self, stage: Stage) -> List<ModelTeam> {
   List.filled_by(
@@ -16,6 +16,21 @@ test "the stages have each allowed team once, and no division has two from one s
   expect class.divisions().all(division => {
     stages.all(teams => division.count(team => teams.has(team)) <= 1)
   })
+}
+
+test "no team is missed, whichever pairs of five pupils are kept apart" {
+  chosen = each(0..1 << 10)
+  project = ModelProject { least_size: 3, most_size: 4, team_count: none }
+  var class = ModelClass { projects: [project], wishes: List.filled(5, [0]), apart: [] }
+  for pupil in 0..5 {
+    for other in 0..pupil {
+      pair = pupil * (pupil - 1) / 2 + other
+      if (chosen >> pair) & 1 == 1 { class.apart.push((pupil, other)) }
+    }
+  }
+
+  plan = plan_for(class.file())
+  expect plan.stages.flat_map(stage => plan.teams_in(stage)).sorted() == class.teams()
 }
 
 test "a quota that can't be broken needs no tally" {

@@ -42,25 +42,56 @@ pub fn TeamList.add_led_by(
   size = class.projects[project].team_size
   var members: List<PupilId> = [leader]
   if size.least == 1 { @add(project, members, edit budget) }
+  if size.most == 1 or 1 + others.size < size.least { return }
+
+  candidates = others.filter(other => not class.pupils[leader].apart_from.has(other))
+  feuds = Feuds.among(class, candidates)
 
   // This is a depth-first search. For each member but the leader, resume_at has the position in
-  // others to go on from once that member has been dropped.
+  // candidates to go on from once that member has been dropped.
   var resume_at = List<Int>(), next = 0
   loop {
-    untried = others.size - next
-    if untried == 0 or members.size == size.most or members.size + untried < size.least {
+    // One more could join from each feud that has an untried candidate and no member.
+    most_joiners = feuds.count_from[next] - resume_at.count(after => feuds.ends[after - 1] > next)
+    if most_joiners == 0 or members.size == size.most or members.size + most_joiners < size.least {
       next = resume_at.pop() else return
       members.pop()
       continue
     }
 
-    candidate = others[next]
+    candidate = candidates[next]
     next += 1
     if class.pupils[candidate].apart_from.any(other => members.has(other)) { continue }
     members.push(candidate)
     resume_at.push(next)
     if members.size >= size.least { @add(project, members, edit budget) }
   }
+}
+
+// Splits some pupils into feuds, which are groups in which every pair must be kept apart. Most are
+// just one pupil. A team has at most one member from each, which shows early that it can't be
+// filled.
+type Feuds {
+  // For each position, the one after its feud's last pupil.
+  ends: List<Int>,
+  // How many feuds have a pupil at this position or later.
+  count_from: List<Int>,
+}
+
+fn Feuds.among(class: Class, pupils: [PupilId]) -> Feuds {
+  var ends = List.filled(pupils.size, 0), count_from = List.filled(pupils.size + 1, 0)
+  var groups = List<List<Int>>()
+  for position, pupil in reverse pupils {
+    apart_from = class.pupils[pupil].apart_from
+    joined =
+      groups.find_where(group => group.all(other => apart_from.has(pupils[other]))) else groups.size
+    groups.grow_to(joined + 1, [])
+    groups[joined].push(position)
+    ends[position] = groups[joined][0] + 1
+    count_from[position] = groups.size
+  }
+
+  Feuds { ends, count_from }
 }
 
 fn TeamList.add(edit self, project: ProjectId, members: [PupilId], edit budget: Budget) {

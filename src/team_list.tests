@@ -1,5 +1,6 @@
 import ./budget { MemoryLimit, TooComplex }
 import ./class_file
+import ./helpers { one_project, plan_for }
 
 // Returns the teams that Di leads, in a class of four where Ann and Bo are kept apart.
 fn led_by_di(size: Str, limit: MemoryLimit = 1000) -> List<List<PupilId>> {
@@ -20,4 +21,10 @@ test "a leader's teams have each allowed size, and no pair that's kept apart" {
 test "teams that don't fit in memory are refused" {
   expect led_by_di("3", limit: 56).size == 2
   expect led_by_di("3", limit: 55) fails TooComplex {}
+}
+
+test "a team that the pairs rule out isn't tried in a billion ways" {
+  var file = one_project(60, "size 31")
+  for id in 0..30 { file.add("apart s{id} s{id + 30}\n") }
+  expect plan_for(file).teams.count() == 0
 }
