@@ -33,3 +33,19 @@ test "states with different tallies share the endings that they have in common" 
   limits = each("size 1-4 teams 0-5", "size 1-4 teams 3-6", "size 1-4 teams 4-9")
   diagram_for(one_project(9, limits)).expect_reduced()
 }
+
+// The choir is decided first, and hands its highest bits on to the others, on both sides of a
+// word's end.
+test "states of several words give the model's divisions too" {
+  class = random_class(each(0..100))
+  choir_size = each(66, 130)
+  var file = "project Choir size {choir_size}\n{class.file()}"
+  for id in 0..choir_size { file.add("pupil singer{id} wants Choir\n") }
+
+  diagram = diagram_for(file)
+  without_choir = diagram.endings(diagram.root).map(division => {
+    division[1..].map(((project, members)) => (project - 1, members))
+  })
+
+  expect without_choir.sorted() == class.divisions()
+}
