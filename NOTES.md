@@ -18,3 +18,10 @@
 ## Other rules
 - The same pupils on another project are another team. The teams of one project have no order.
 - A pair who are kept apart may be in different teams of the same project.
+- A `fix` is refused if no remaining division has the team, or if one of its pupils is in a fixed
+  team already. A refused question changes nothing.
+- At a terminal, the session goes on after a refused question. Anywhere else the run stops there.
+- Fixed teams last for one run. Nothing is saved.
+- A division keeps its number as long as the class file and the fixed teams are the same.
+- A class that can't be divided has 0 divisions, which isn't an error, but `show` and `draw` are
+  refused. A class file with no pupils, or with a pupil who wants no project, is an error.

@@ -1,3 +1,94 @@
 # All the Possible Project Teams
 
-Counts, filters and draws the divisions of a class into project teams.
+`teams` holds every allowed division of a class into project teams as a zero-suppressed decision
+diagram. From that it counts the divisions, shows who can still work together and draws one fairly.
+You can fix a team and ask again.
+
+    stet build -o tmp/teams
+
+```
+$ tmp/teams examples/class.txt count 'partners Gus' 'fix Robots Ann Finn Jo' 'partners Gus' draw --seed 1
+1050 divisions
+Gus: Ann Bo Cy Di Eve Finn Hal Jo Kit
+46 divisions
+Gus: Cy Di Eve Hal Kit
+Division 6 of 46
+  Robots: Ann Finn Jo
+  Garden: Cy Hal
+  Garden: Di Kit
+  Garden: Eve Gus
+  Radio: Bo Ida Lev
+```
+
+## The class file
+
+```
+project Robots size 2-3 teams 1   # Exactly one team, of two or three pupils
+project Garden size 1-2           # Any number of teams, or none
+pupil Ann wants Robots Garden
+pupil Bo wants Robots Garden
+pupil Cy wants Robots
+apart Ann Bo                      # Never in the same team
+```
+
+A name is one word, in upper or lower case alike, and has to be listed before another line uses it.
+
+## Questions
+
+Give each question as one argument. With none, `tmp/teams examples/class.txt` reads them from
+standard input, one to a line, so you can keep asking without building the diagram again.
+
+| Question | Answer |
+|-|-|
+| `count` | How many divisions remain |
+| `partners [PUPIL...]` | Who can still work with each pupil, or with these |
+| `teams` | The teams that are in a remaining division |
+| `teams all` | Every allowed team, even one that's in no division |
+| `show NUMBER` | The division with this number, from 1 up to the count |
+| `draw` | One remaining division, each as likely as any other. `--seed N` makes draws repeatable |
+| `fix PROJECT PUPIL...` | Keeps only the divisions that have this team, and numbers them afresh |
+| `unfix PUPIL` | Releases the fixed team that this pupil is in |
+| `help` | This list |
+
+The exit code is 1 for a question that's refused, 2 for a bad class file or option, and 3 for a class
+that's too complex.
+
+## How large a class fits
+
+A class that needs more than 1 GiB is refused before any question is answered. `--memory 4G` sets
+another limit, up to 32G. What matters is how much freedom the pupils have, more than their number.
+
+| Class | Divisions | Time | Memory |
+|-|-:|-:|-:|
+| 30 pupils with 2 wishes among 8 projects, in teams of 3-4 | 5 × 10⁹ | 0.05 s | 18 MiB |
+| The same with 3 wishes, and one team to a project | 2 × 10⁹ | 0.3 s | 129 MiB |
+| The same with the wishes spread evenly, and nobody kept apart | 4 × 10¹¹ | 10 s | 3.8 GiB |
+| 24 pupils in any teams of 3 | 9 × 10¹² | 0.6 s | 300 MiB |
+| 24 pupils in any teams of 4 | 5 × 10¹² | 2.6 s | 1.7 GiB |
+
+## What's proved, checked and tested
+
+- **Checked on every call:** a division that's shown or drawn places each pupil exactly once, and
+  obeys the sign-ups, the limits and the pairs to keep apart. The program would stop sooner than
+  print one that doesn't.
+- **Proved:** that check accepts a division exactly when it keeps those rules. The random number
+  behind a draw is below the count. The memory budget grants a request exactly when it fits within
+  the limit.
+- **Only tested:** reading the class file, that the diagram has every division just once, and the
+  counts, numbers, partners and fixed teams that come from it. Those are compared with a model that
+  tries every division of small classes, and large counts with formulas. The fairness of a draw is
+  tested statistically.
+- **Measured by hand:** that the whole process stays within `--memory`. The budget covers the large
+  tables, and keeps a margin for the allocator. It doesn't count the class file itself.
+
+## How it works
+
+| In src/ | Job |
+|-|-|
+| class, class_file, rules | The class, its file, and what makes a division allowed |
+| order, team_list, plan | List the allowed teams, in stages that each give a division at most one |
+| frontier, headcounts, choices, search | Find the states between the stages, and merge equal ones |
+| diagram, counts | Reduce those to the diagram, and count the endings below each node |
+| divisions, dice | Number, filter and draw the divisions |
+| budget, key_table, bitmap_index | The memory limit, a hash table and an index of the teams |
+| session, main | The questions and the command line |
