@@ -13,7 +13,8 @@ def ask(projects, wishes, *arguments):
         for pupil, wanted in enumerate(wishes):
             print(f"pupil s{pupil} wants", *(f"P{project}" for project in wanted), file=file)
 
-    run = subprocess.run([os.environ["PROGRAM"], "class", *arguments], capture_output=True, text=True)
+    command = [os.environ["PROGRAM"], "class", *arguments]
+    run = subprocess.run(command, capture_output=True, text=True)
     return run.returncode, run.stdout.splitlines()
 
 
