@@ -1,25 +1,9 @@
 #!/usr/bin/env python3
 """Runs the built program, $PROGRAM, on classes that are too large for the model in the tests."""
-import os
-import subprocess
 from collections import Counter
 from math import comb, factorial
 
-
-def ask(projects, wishes, *arguments):
-    with open("class", "w") as file:
-        for project, limits in enumerate(projects):
-            print(f"project P{project} {limits}", file=file)
-        for pupil, wanted in enumerate(wishes):
-            print(f"pupil s{pupil} wants", *(f"P{project}" for project in wanted), file=file)
-
-    command = [os.environ["PROGRAM"], "class", *arguments]
-    run = subprocess.run(command, capture_output=True, text=True)
-    return run.returncode, run.stdout.splitlines()
-
-
-def check(actual, expected):
-    assert actual == expected, f"expected {expected}, but got {actual}"
+from tool import ask, check, class_file
 
 
 def counts(*numbers):
@@ -29,6 +13,21 @@ def counts(*numbers):
 def equal_teams(pupils, size):
     teams = pupils // size
     return factorial(pupils) // (factorial(size) ** teams * factorial(teams))
+
+
+def equal_teams_apart(pupils, size, pairs):
+    """Keeps some separate pairs apart, by inclusion and exclusion of those who are together."""
+
+    def ways(pairs, singles):
+        if pairs == 0:
+            return equal_teams(singles, size)
+        return sum(
+            comb(pairs - 1, more) * comb(singles, rest) * ways(pairs - 1 - more, singles - rest)
+            for more in range(min(pairs, size // 2))
+            if (rest := size - 2 - 2 * more) <= singles
+        )
+
+    return sum((-1) ** n * comb(pairs, n) * ways(n, pupils - 2 * n) for n in range(pairs + 1))
 
 
 def one_team_each(project_count, wishes, least, most):
@@ -44,24 +43,41 @@ def one_team_each(project_count, wishes, least, most):
 
 
 # Any three of 24 pupils may be a team.
-code, lines = ask(["size 3"], [[0]] * 24, "count", "fix P0 s5 s9 s23", "partners s9", "draw")
+threes = class_file(["size 3"], [[0]] * 24)
+code, lines = ask(threes, "count", "fix P0 s5 s9 s23", "partners s9", "draw")
 check((code, lines[:2]), counts(equal_teams(24, 3), equal_teams(21, 3)))
 check(lines[2], "s9: s5 s23")
 check((len(lines[4:]), "  P0: s5 s9 s23" in lines), (8, True))
+
+# Half of the pupils, or all of them, have somebody to be kept apart from.
+for pupils, size, pairs in [(24, 3, 6), (20, 4, 10), (18, 6, 9)]:
+    apart = [(s, pupils - 1 - s) for s in range(pairs)]
+    text = class_file([f"size {size}"], [[0]] * pupils, apart)
+    check(ask(text, "count"), counts(equal_teams_apart(pupils, size, pairs)))
+
+# Seventy pupils work alone, so their tally reaches 70, far higher than in the model's classes.
+for teams, expected in [("0-69", "0 divisions"), ("65-70", "1 division"), ("71", "0 divisions")]:
+    check(ask(class_file([f"size 1 teams {teams}"], [[0]] * 70), "count"), (0, [expected]))
+
+# Here the limit on teams says how many pupils take the first project.
+for least, most in [(0, 7), (9, 9), (3, 16), (15, 18)]:
+    text = class_file([f"size 1 teams {least}-{most}", "size 1"], [[0, 1]] * 18)
+    check(ask(text, "count"), counts(sum(comb(18, n) for n in range(least, most + 1))))
 
 # Each pupil has three wishes among eight projects. The first 25 fit within the default limit, but
 # all 30 need about 4 GiB.
 projects = ["size 3-4 teams 1"] * 8
 wishes = [[s % 8, (s + 1 + s // 10) % 8, (s + 4 + s % 3) % 8] for s in range(30)]
-check(ask(projects, wishes[:25], "count"), counts(one_team_each(8, wishes[:25], 3, 4)))
-check(ask(projects, wishes, "count"), (3, []))
+expected = one_team_each(8, wishes[:25], 3, 4)
+check(ask(class_file(projects, wishes[:25]), "count"), counts(expected))
+check(ask(class_file(projects, wishes), "count"), (3, []))
 
 # A class that's split in two has millions of teams, and each state fits just one of them.
-check(ask(["size 12 teams 1"] * 2, [[0, 1]] * 24, "count"), counts(comb(24, 12)))
+check(ask(class_file(["size 12 teams 1"] * 2, [[0, 1]] * 24), "count"), counts(comb(24, 12)))
 
 # A whole school, whose count has 478 digits.
-check(ask(["size 1"] * 3, [[0, 1, 2]] * 1000, "count"), counts(3**1000))
+check(ask(class_file(["size 1"] * 3, [[0, 1, 2]] * 1000), "count"), counts(3**1000))
 
 # The first has too many teams for the default limit, and the second too many states.
-check(ask(["size 10"], [[0]] * 60, "count"), (3, []))
-check(ask(["size 4"], [[0]] * 32, "count"), (3, []))
+check(ask(class_file(["size 10"], [[0]] * 60), "count"), (3, []))
+check(ask(class_file(["size 4"], [[0]] * 32), "count"), (3, []))

@@ -1,0 +1,160 @@
+#!/usr/bin/env python3
+"""Compares the built program with a plain recursive count, on random classes of 8 to 120 pupils
+that have pairs to keep apart and limits on their numbers of teams. A division that the search
+missed, or counted twice, would show here."""
+import random
+from collections import namedtuple
+from functools import cache
+from itertools import combinations, zip_longest
+
+from tool import ask, check, class_file
+
+# Both are ranges, and team_counts is None if there's no limit.
+Project = namedtuple("Project", "sizes team_counts")
+Class = namedtuple("Class", "projects wishes apart")
+
+
+def allowed_teams(group):
+    """Returns each team as its project and a set of pupils."""
+    return [
+        (p, frozenset(members))
+        for p, project in enumerate(group.projects)
+        for size in project.sizes
+        for members in combinations([s for s, ps in enumerate(group.wishes) if p in ps], size)
+        if not any(one in members and other in members for one, other in group.apart)
+    ]
+
+
+def solve(group, fixed):
+    """Returns how many divisions have all the fixed teams, and the teams that are in any of them.
+    The first pupil who is left tries each of their teams."""
+    led_by = [[] for _ in group.wishes]
+    for team in allowed_teams(group):
+        led_by[min(team[1])].append(team)
+    used = set()
+
+    def count(left, tallies):
+        # Once nobody who is left wants a project, its tally is checked and forgotten.
+        wanted = {p for s in left for p in group.wishes[s]}
+        for p, tally in tallies:
+            if p not in wanted and tally not in group.projects[p].team_counts:
+                return 0
+        return place(left, tuple((p, n) for p, n in tallies if p in wanted)) if left else 1
+
+    @cache
+    def place(left, tallies):
+        total = 0
+        for project, members in led_by[min(left)]:
+            if members <= left:
+                endings = count(left - members, tuple((p, n + (p == project)) for p, n in tallies))
+                total += endings
+                if endings:
+                    used.add((project, members))
+        return total
+
+    left = frozenset(range(len(group.wishes))).difference(*(members for _, members in fixed))
+    limited = [p for p, project in enumerate(group.projects) if project.team_counts is not None]
+    total = count(left, tuple((p, sum(team[0] == p for team in fixed)) for p in limited))
+    return total, used.union(fixed) if total else set()
+
+
+def random_project(rng):
+    least_size, least_teams = rng.choice([1, 1, 2, 2, 3]), rng.choice([0, 0, 1, 1, 2])
+    team_counts = range(least_teams, least_teams + rng.randint(1, 4))
+    sizes = range(least_size, least_size + rng.randint(1, 3))
+    return Project(sizes, team_counts if rng.random() < 0.7 else None)
+
+
+def dense_class(rng):
+    """Anybody may want any project."""
+    projects = [random_project(rng) for _ in range(rng.randint(2, 5))]
+    pupils = range(rng.randint(8, 13))
+    wishes = [rng.sample(range(len(projects)), rng.randint(1, len(projects))) for _ in pupils]
+    density = rng.choice([0.05, 0.15, 0.4])
+    apart = [pair for pair in combinations(pupils, 2) if rng.random() < density]
+    return Class(projects, wishes, apart)
+
+
+def long_class(rng):
+    """Each project shares its pupils with its neighbors, so even a large class can be counted."""
+    pupils = range(rng.randint(30, 120))
+    projects = [random_project(rng) for _ in range(len(pupils) // 4 + 2)]
+    # Larger teams would too often leave some corner of the class with no division.
+    projects = [project._replace(sizes=range(1, project.sizes.stop)) for project in projects]
+    wishes = [[s // 4, s // 4 + 1] for s in pupils]
+    apart = [(s, s + rng.randint(1, 4)) for s in pupils[:-4] if rng.random() < 0.3]
+    return Class(projects, wishes, apart)
+
+
+def limits(project):
+    sizes, counts = project
+    return f"size {sizes[0]}-{sizes[-1]}" + (f" teams {counts[0]}-{counts[-1]}" if counts else "")
+
+
+def plural(digits, noun):
+    return f"{digits} {noun}{'' if digits == '1' else 's'}"
+
+
+def compare(group, rng):
+    """Asks everything, fixes a team and asks again, a few times. Returns the class's count."""
+    # The file has the pupils in another order, so that the program has to find a good one itself.
+    pupils = range(len(group.wishes))
+    listed = rng.sample(pupils, len(pupils))
+    text = class_file(
+        map(limits, group.projects),
+        [group.wishes[s] for s in listed],
+        [(listed.index(one), listed.index(other)) for one, other in group.apart],
+    )
+
+    def places(members):
+        return sorted(listed.index(s) for s in members)
+
+    def names(members):
+        return " ".join(f"s{place}" for place in places(members))
+
+    def team_lines(teams):
+        ordered = sorted(teams, key=lambda team: (team[0], places(team[1])))
+        lines = [f"P{p}: {names(members)}" for p, members in ordered]
+        return lines + [plural(f"{len(teams):,}", "team")]
+
+    questions, expected = ["teams all", "count"], team_lines(allowed_teams(group))
+    fixed, totals = [], []
+    for _ in range(3):
+        total, teams = solve(group, fixed)
+        totals.append(total)
+        questions += ["teams", "partners"]
+        expected += [plural(str(total), "division"), *team_lines(teams)]
+        for s in listed:
+            partners = set().union(*(members for _, members in teams if s in members)) - {s}
+            expected.append(f"{names([s])}: {names(partners) or '(nobody)'}")
+
+        choices = sorted(teams.difference(fixed), key=lambda team: (team[0], sorted(team[1])))
+        if not choices or len(totals) == 3:
+            break
+        fixed.append(rng.choice(choices))
+        questions.append(f"fix P{fixed[-1][0]} {names(fixed[-1][1])}")
+
+    code, lines = ask(text, *questions)
+    for line, expected_line in zip_longest([code, *lines], [0, *expected]):
+        check(line, expected_line, f"{text}{questions}")
+
+    # Each division is checked as it's shown, so if these all differ, they're all that remain.
+    if 0 < total <= 1000:
+        fixes = [question for question in questions if question.startswith("fix")]
+        code, lines = ask(text, *fixes, *(f"show {n + 1}" for n in range(total)))
+        shown = {part.partition("\n")[2].strip() for part in "\n".join(lines).split("Division")[1:]}
+        check((code, len(shown)), (0, total), f"{text}{fixes}")
+
+    return totals[0]
+
+
+def compare_many(make_class, count):
+    return [compare(make_class(rng), rng) for rng in map(random.Random, range(count))]
+
+
+# The comparison would show little if most classes had no divisions, or only a few.
+dense_totals = compare_many(dense_class, 120)
+assert sum(total == 0 for total in dense_totals) >= 10, dense_totals
+assert sum(total > 1000 for total in dense_totals) >= 30, dense_totals
+long_totals = compare_many(long_class, 24)
+assert sum(total >= 2**64 for total in long_totals) >= 8, long_totals
