@@ -16,6 +16,8 @@
 6. A class that's too complex for the memory limit is refused, and no partial count is given.
 
 ## Other rules
+- The memory limit covers the whole process. The program counts as 2 MiB, and each byte of the class
+  file as 32, so a limit of 2M or less refuses every class.
 - The same pupils on another project are another team. The teams of one project have no order.
 - A pair who are kept apart may be in different teams of the same project.
 - A `fix` is refused if no remaining division has the team, or if one of its pupils is in a fixed

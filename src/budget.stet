@@ -6,10 +6,29 @@ pub const max_limit = 32 << 30
 
 pub type MemoryLimit = Int where 0 <= it <= max_limit
 
+// The program's own code, stack and buffers were measured at 0.8 MiB.
+const program_bytes = 2 << 20
+
+// This pays for the class, and for the lists that have an item for each pupil, project or wish. The
+// densest class files were measured at 18.
+const bytes_per_file_byte = 32
+
+// Returns the size of the largest class file that may be read.
+pub fn largest_file(limit: MemoryLimit) -> Size {
+  max(limit - program_bytes, 0) / bytes_per_file_byte
+}
+
+// Returns how much of the limit is left once the program has read a class file.
+pub fn left_after_reading(limit: MemoryLimit, file_size: Size) -> MemoryLimit {
+  require file_size <= largest_file(limit)
+
+  max(limit - program_bytes, 0) - file_size * bytes_per_file_byte
+}
+
 // The allocator holds on to some freed blocks, which were measured at up to 75 MiB.
 const allocator_margin = 96 << 20
 
-// Returns how much of the process's memory limit the tables may have.
+// Returns how much of that the tables may have.
 pub fn share_for_tables(limit: MemoryLimit) -> MemoryLimit {
   limit - min(limit / 2, allocator_margin)
 }
@@ -36,6 +55,8 @@ pub fn Budget.refund(edit self, bytes: Size) {
   @used -= bytes
 }
 
+expect largest_file(1 << 20) == 0 and largest_file(3 << 20) == 32 << 10
+expect left_after_reading(4 << 20, 32 << 10) == 1 << 20
 expect share_for_tables(64 << 20) == 32 << 20
 expect share_for_tables(1024 << 20) == 928 << 20
 

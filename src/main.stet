@@ -6,7 +6,7 @@ import io
 import printf
 import settings
 import system
-import ./budget { MemoryLimit }
+import ./budget { MemoryLimit, largest_file, left_after_reading }
 import ./class_file
 import ./dice { Dice }
 import ./divisions { Divisions }
@@ -44,16 +44,18 @@ const exit_too_complex: u8 = 3
 
 fn main() -> u8 {
   options = cli.read<Options>("teams") catch e { return cli.report(e) }
-  text = io.read_text(options.class_file.path()) catch e { return report(exit_bad_input, "{e}") }
+  limit = options.memory.bytes
+  text = io.read_text(options.class_file.path(), max_bytes: largest_file(limit)) catch e {
+    if e.reason is :too_large { return report_too_complex(options.memory) }
+    return report(exit_bad_input, "{e}")
+  }
+
   class = class_file.parse(text) catch e {
     return report(exit_bad_input, "{options.class_file}: {e}")
   }
 
-  divisions = Divisions.new(class, options.memory.bytes) catch _ {
-    return report(
-      exit_too_complex,
-      "the class is too complex for the --memory limit of {options.memory}",
-    )
+  divisions = Divisions.new(class, left_after_reading(limit, text.size)) catch _ {
+    return report_too_complex(options.memory)
   }
 
   var session = Session.new(divisions, Dice.new(options.seed))
@@ -94,6 +96,10 @@ fn answer(edit session: Session, question: Str) -> Bool {
   }
 
   true
+}
+
+fn report_too_complex(memory: Memory) -> u8 {
+  report(exit_too_complex, "the class is too complex for the --memory limit of {memory}")
 }
 
 // Prints the message on standard error, with any control characters escaped, and returns the code.

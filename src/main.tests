@@ -50,11 +50,23 @@ test "someone at a terminal can go on after a question that's refused" with scen
 test "a class that's too complex is refused, with no count" with scenarios {
   with_tool(() => {
     write_file("twelve", one_project(12, "size 3"))
-    expect run_command("twelve count --memory 1M") == printed(["15400 divisions"])
+    expect run_command("twelve count --memory 3M") == printed(["15400 divisions"])
+    expect run_command("twelve count --memory 2100K")
+      == refused(3, "the class is too complex for the --memory limit of 2.1 MiB")
     expect run_command("twelve count --memory 20K")
       == refused(3, "the class is too complex for the --memory limit of 20.0 KiB")
     expect run_command("twelve count --memory 33G").exit_code == 2
     expect run_command("twelve count --memory lots").exit_code == 2
+  })
+}
+
+test "the program and the class file count toward the memory limit" with scenarios {
+  with_tool(() => {
+    expect run_command("four count --memory 1M").exit_code == 3
+    write_file("padded", four + "\n".repeat(40_000))
+    expect run_command("padded count --memory 4M") == printed(["3 divisions"])
+    expect run_command("padded count --memory 3M")
+      == refused(3, "the class is too complex for the --memory limit of 3.0 MiB")
   })
 }
 
