@@ -33,6 +33,12 @@ pub fn share_for_tables(limit: MemoryLimit) -> MemoryLimit {
   limit - min(limit / 2, allocator_margin)
 }
 
+// A list that was grown by pushing has up to twice the room that it needs. Only the pages that were
+// written take memory, but a long list gets huge pages.
+pub fn spare_room(list_bytes: Size) -> Size {
+  if list_bytes >= 4 << 20 { 2 << 20 } else { min(2 * list_bytes, 8 << 10) }
+}
+
 pub data TooComplex {}
 
 pub type Budget { pub readonly limit: MemoryLimit, pub readonly used: Size }

@@ -49,6 +49,9 @@ fn reduce(
   edit nodes: List<Node>,
   edit budget: Budget,
 ) -> NodeId {
+  // Each layer is freed as it's used up. But the allocator may not reuse small ones for the nodes,
+  // so they stay paid for until the end.
+  layer_bytes = layers.sum(layer => layer.paid_bytes())
   budget.spend(id_bytes)
   var endings: List<NodeId> = [complete]
   while layers.pop() is some(layer) {
@@ -75,9 +78,9 @@ fn reduce(
     }
 
     budget.refund(later.size * id_bytes)
-    layer.free(edit budget)
   }
 
+  budget.refund(layer_bytes)
   endings[0]
 }
 

@@ -17,7 +17,7 @@ test "under any memory limit, a class is refused or counted in full" {
   expected = Nat.from_u64(u64(class.divisions().size))
   parsed = class_file.parse(class.file())
   var has_fitted = false
-  for limit in 0..20_000 by 97 {
+  for limit in 0..60_000 by 97 {
     divisions = Divisions.new(parsed, limit) catch TooComplex {} {
       expect not has_fitted
       continue

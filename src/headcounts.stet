@@ -3,6 +3,9 @@
 import ./budget { Budget }
 import ./plan { Stage }
 
+// A row's header, and what the allocator rounds it up by.
+const row_bytes = 48
+
 // What the stages from some point on can do: can_place[tally][number of pupils].
 pub type Headcounts { can_place: List<List<Bool>> }
 
@@ -12,7 +15,7 @@ pub fn after_each(stages: [Stage], pupil_count: Size, edit budget: Budget) -> Li
   var later = Headcounts { can_place: [List.filled_by(pupil_count + 1, unplaced => unplaced == 0)] }
   for position, stage in reverse stages {
     tally_count = if position == 0 { 1 } else { stages[position - 1].tally_cap + 1 }
-    budget.spend(tally_count * (pupil_count + 1))
+    budget.spend(tally_count * (row_bytes + pupil_count + 1))
     can_place = List.filled_by(tally_count, tally => {
       List.filled_by(pupil_count + 1, unplaced => {
         stage.sizes.any(size => later.can_follow(stage, tally, unplaced, size))

@@ -10,6 +10,9 @@ import ./class { Class, Limits, Project, ProjectId, PupilId, any_number }
 import ./order { Order }
 import ./team_list { TeamList }
 
+// This pays for a Stage, and for the headers of the lists that the search keeps for each one.
+const stage_bytes = 384
+
 pub data Stage {
   first_team: Size,
   end_team: Size,
@@ -47,7 +50,7 @@ pub fn Plan.new(class: Class, edit budget: Budget) -> Plan {
         }
       }
 
-      if plan.teams.count() > first_team { plan.add_run([first_team], any_number) }
+      if plan.teams.count() > first_team { plan.add_run([first_team], any_number, edit budget) }
     }
   }
 
@@ -80,11 +83,12 @@ fn Plan.add_project(
     if limits.most > 1 and @teams.count() > first_team { stage_starts.push_unique(first_team) }
   }
 
-  @add_run(stage_starts, limits)
+  @add_run(stage_starts, limits, edit budget)
 }
 
 // Splits the newest teams into stages, from which a number of teams within `limits` must be chosen.
-fn Plan.add_run(edit self, stage_starts: [Size], limits: Limits) {
+fn Plan.add_run(edit self, stage_starts: [Size], limits: Limits, edit budget: Budget) {
+  budget.spend(stage_starts.size * stage_bytes)
   tally_cap = if limits.most < stage_starts.size { limits.most } else { limits.least }
   for position, first_team in stage_starts {
     end_team = stage_starts.get(position + 1) else @teams.count()

@@ -1,6 +1,6 @@
 // Goes through the stages from first to last, and finds every state that some choices lead to.
 // Choices that lead to the same state have the same endings, so those are only searched once.
-import ./budget { Budget }
+import ./budget { Budget, spare_room }
 import ./choices { Choices }
 import ./frontier { Frontier, set_bit }
 import ./headcounts { Headcounts }
@@ -30,8 +30,13 @@ pub fn Layer.edges_from(self, state: Int) -> [Edge] {
   @edges[if state == 0 { 0 } else { @edge_ends[state - 1] }..@edge_ends[state]]
 }
 
-pub fn Layer.free(take self, edit budget: Budget) {
-  budget.refund(@edges.size * edge_bytes + @edge_ends.size * offset_bytes)
+// Returns how much the search paid for this layer.
+pub fn Layer.paid_bytes(self) -> Size {
+  @edges.size * edge_bytes + @edge_ends.size * offset_bytes + @spare_bytes()
+}
+
+fn Layer.spare_bytes(self) -> Size {
+  spare_room(@edges.size * edge_bytes) + spare_room(@edge_ends.size * offset_bytes)
 }
 
 // Returns a layer for each stage, or none if the class has no division.
@@ -103,6 +108,7 @@ fn Search.advance(
 
   layer.set_targets(edit batch, edit next_states, edit budget)
   choices.free(edit budget)
+  budget.spend(layer.spare_bytes())
   budget.refund(@states.take().size * word_bytes)
   @states = next_states.into_keys(edit budget)
   @unfinished -= seats.count(seat => seat.is_last_chance)

@@ -58,3 +58,8 @@ measure("limbs", limbs, 512 * MIB, True)
 measure("choices", class_file(["size 10 teams 1"] * 2, [[0, 1]] * 20), 128 * MIB, True)
 measure("wishes", class_file(["size 1"] * 500, [range(500)] * 200), 128 * MIB, True)
 measure("blank-lines", class_file(["size 1"], [[0]]) + "\n" * 1_100_000, 64 * MIB, True)
+
+# These have thousands of small layers, whose spare room the allocator can't use for anything else.
+measure("stages", class_file(["size 1 teams 0-2"] * 3000, [range(3000)] * 5), 128 * MIB, True)
+measure("layers", class_file(["size 1 teams 0-4"] * 2000, [range(2000)] * 8), 1024 * MIB, True)
+measure("groups", class_file(["size 3"] * 40, [[s // 15] for s in range(600)]), 1024 * MIB, True)
