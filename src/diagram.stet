@@ -30,6 +30,24 @@ pub type Diagram {
   pub readonly nodes: List<Node>,
   pub readonly root: NodeId,
 }
+  claim is_ordered(@nodes, @teams.count()) and @root < @nodes.size
+
+// The teams' ids rise along every path. So no path loops, or decides the same team twice.
+pub spec fn is_ordered(nodes: [Node], team_count: Int) -> Bool {
+  nodes.size >= terminal_count and every id in terminal_count..nodes.size {
+    node = nodes[id]
+    node.team < team_count
+      and node.low < id
+      and node.high < id
+      and starts_from(nodes, node.low, node.team + 1)
+      and starts_from(nodes, node.high, node.team + 1)
+  }
+}
+
+// This is a terminal, or a node for this team or a later one.
+pub spec fn starts_from(nodes: [Node], id: Int, team: Int) -> Bool {
+  0 <= id < nodes.size and (id < terminal_count or nodes[id].team >= team)
+}
 
 pub fn Diagram.new(class: Class, edit budget: Budget) -> Diagram {
   plan = Plan.new(class, edit budget)
@@ -49,14 +67,21 @@ fn reduce(
   edit nodes: List<Node>,
   edit budget: Budget,
 ) -> NodeId {
+  proved require nodes.size == terminal_count
+  claim if succeeds {
+    is_ordered(nodes, plan.teams.count()) and result < nodes.size
+  }
+
   // Each layer is freed as it's used up. But the allocator may not reuse small ones for the nodes,
   // so they stay paid for until the end.
   layer_bytes = layers.sum(layer => layer.paid_bytes())
   budget.spend(id_bytes)
-  var endings: List<NodeId> = [complete]
+  var endings: List<NodeId> = [complete], end_team = plan.teams.count()
   while layers.pop() is some(layer) {
+    invariant end_team <= plan.teams.count() and is_ordered(nodes, plan.teams.count())
+
     position = layers.size
-    first_team = plan.stages[position].first_team
+    teams = TeamRange { first: plan.stages[position].first_team, end: end_team }
     later = endings.take()
 
     // States with different pupils left to place have no ending in common. So a node can only turn
@@ -64,37 +89,55 @@ fn reduce(
     if position > 0 and plan.stages[position - 1].tally_cap > 0 {
       var seen = KeyTable.new(2, edit budget)
       first_id = u32(nodes.size)
-      endings = chain_edges(layer, first_team, later, edit budget, (node, edit funds) => {
+      endings = chain_edges(layer, teams, later, edit nodes, edit budget, (node, edit funds) => {
         key = [u64(node.team), (u64(node.low) << 32) | u64(node.high)]
-        id = first_id + seen.add(key, edit funds)
-        if id < nodes.size { id } else { append(edit nodes, node, edit funds) }
+        first_id + seen.add(key, edit funds)
       })
 
       seen.free(edit budget)
     } else {
-      endings = chain_edges(layer, first_team, later, edit budget, (node, edit funds) => {
-        append(edit nodes, node, edit funds)
-      })
+      endings = chain_edges(layer, teams, later, edit nodes, edit budget, (_, edit _funds) => none)
     }
 
     budget.refund(later.size * id_bytes)
+    end_team = teams.first
   }
 
   budget.refund(layer_bytes)
   endings[0]
 }
 
+// The teams from `first` up to just before `end`.
+data TeamRange { first: Size, end: Size } where first <= end
+
 // Returns the node for each of the layer's states, given those for the next layer's. A state's
-// edges become a chain of low children, which ends where its edge for no team leads.
+// edges become a chain of low children, which ends where its edge for no team leads. If nodes may
+// turn up twice, `id_for` returns the id that one already has, or else the next unused id.
 inline fn chain_edges(
   layer: Layer,
-  first_team: Size,
+  teams: TeamRange,
   later: [NodeId],
+  edit nodes: List<Node>,
   edit budget: Budget,
-  add_node: fn(Node, edit Budget) -> NodeId fails TooComplex,
+  id_for: fn(Node, edit Budget) -> NodeId? fails TooComplex,
 ) -> List<NodeId> {
+  proved require nodes.size >= terminal_count
+  proved require every id in later { starts_from(nodes, id, teams.end) }
+  claim if succeeds {
+    every id in result { starts_from(nodes, id, teams.first) }
+  }
+
+  claim every count: Int {
+    if succeeds and teams.end <= count and is_ordered(old nodes, count) { is_ordered(nodes, count) }
+  }
+
   budget.spend(layer.state_count() * id_bytes)
-  List.filled_by(layer.state_count(), state => {
+  var heads = List.filled(layer.state_count(), dead_end)
+  for state in 0..heads.size {
+    invariant every count: Int {
+      if teams.end <= count and is_ordered(old nodes, count) { is_ordered(nodes, count) }
+    }
+
     edges = layer.edges_from(state)
     var low = if edges is [first, ..] and first.choice == 0 {
       later[first.target]
@@ -102,14 +145,28 @@ inline fn chain_edges(
       dead_end
     }
 
+    var low_team = teams.end
     for edge in reverse edges {
+      invariant teams.first <= low_team <= teams.end and starts_from(nodes, low, low_team)
+      invariant every id in later { starts_from(nodes, id, teams.end) }
+
       high = later[edge.target]
       if edge.choice == 0 or high == dead_end { continue }
-      low = add_node(Node { team: u32(first_team + edge.choice - 1), low, high }, edit budget)
+      node = Node { team: u32(teams.first + edge.choice - 1), low, high }
+      if node.team >= low_team { panic("a state's edges are out of order") }
+      low_team = node.team
+      if id_for(node, edit budget) is some(id) and id < nodes.size {
+        if nodes[id] != node { panic("two nodes were taken for the same one") }
+        low = id
+      } else {
+        low = append(edit nodes, node, edit budget)
+      }
     }
 
-    low
-  })
+    heads[state] = low
+  }
+
+  heads
 }
 
 inline fn append(edit nodes: List<Node>, node: Node, edit budget: Budget) -> NodeId {
