@@ -1,15 +1,35 @@
 // Counts the endings below each node of a diagram, exactly. The counts are laid end to end in one
 // list, and each has the same number of 64-bit limbs, with the lowest first.
-import big { Nat }
+import big { Nat, limbs_value, place_value }
 import ./budget { Budget }
-import ./diagram { Node, NodeId, complete, dead_end, terminal_count }
+import ./diagram { Node, NodeId, complete, dead_end, is_ordered, terminal_count }
+import ./endings { open_endings, open_endings_of_node }
 
 const limb_bytes = 8
 
 pub type Counts { width: Size, limbs: List<u64> }
 
+// Each node's count is the number of endings below it in which every team is open.
+pub spec fn Counts.are_exact(self, nodes: [Node], is_open: [Bool]) -> Bool {
+  @has_room_for(nodes)
+    and every id in 0..nodes.size { @value(id) == open_endings(nodes, is_open, id).size }
+}
+
+pub spec fn Counts.has_room_for(self, nodes: [Node]) -> Bool {
+  @width >= 1 and @limbs.size == nodes.size * @width
+}
+
+pub spec fn Counts.value(self, id: Int) -> Int { value_at(@limbs, @width, id) }
+
+spec fn value_at(limbs: [u64], width: Int, id: Int) -> Int {
+  limbs_value(limbs.slice(id * width, id * width + width) else [])
+}
+
 // Uses as few limbs as the largest count needs. An ending only counts if all of its teams are open.
 pub fn Counts.new(nodes: [Node], is_open: [Bool], edit budget: Budget) -> Counts {
+  proved require is_ordered(nodes, is_open.size)
+  claim if succeeds { result.are_exact(nodes, is_open) }
+
   var counts = Counts { width: 0, limbs: [] }
   loop {
     budget.spend(nodes.size * limb_bytes)
@@ -19,40 +39,102 @@ pub fn Counts.new(nodes: [Node], is_open: [Bool], edit budget: Budget) -> Counts
   }
 }
 
-pub fn Counts.at(self, id: NodeId) -> Nat { Nat.from_limbs(@limbs[id * @width..][..@width]) }
+pub fn Counts.at(self, id: NodeId) -> Nat {
+  claim result.value() == @value(id)
+
+  Nat.from_limbs(@limbs[id * @width..][..@width])
+}
 
 pub inline fn Counts.is_zero(self, id: NodeId) -> Bool {
-  @limbs[id * @width..][..@width].all(limb => limb == 0)
+  claim result == (@value(id) == 0)
+
+  limbs = @limbs[id * @width..][..@width]
+  proof zero_has_only_zero_limbs(limbs)
+  limbs.all(limb => limb == 0)
 }
 
 // No team may be open now that wasn't at first. Then no count is larger than it was, so they all
 // fit.
 pub fn Counts.recount(edit self, nodes: [Node], is_open: [Bool]) {
+  proved require is_ordered(nodes, is_open.size), @has_room_for(nodes)
+  claim @are_exact(nodes, is_open)
+
   if not @fill(nodes, is_open) { panic("closing teams made a count larger") }
 }
 
 // Returns false if some count doesn't fit.
 fn Counts.fill(edit self, nodes: [Node], is_open: [Bool]) -> Bool {
+  proved require is_ordered(nodes, is_open.size), @has_room_for(nodes)
+  claim if result { @are_exact(nodes, is_open) }
+
   // Most counts are one limb, and the constant gives them a copy with no inner loop.
   if @width == 1 { return add_up(edit @limbs, 1, nodes, is_open) }
   add_up(edit @limbs, @width, nodes, is_open)
 }
 
 inline fn add_up(edit limbs: [u64], width: Size, nodes: [Node], is_open: [Bool]) -> Bool {
+  proved require is_ordered(nodes, is_open.size), width >= 1, limbs.size == nodes.size * width
+  claim if result {
+    every id in 0..nodes.size {
+      value_at(limbs, width, id) == open_endings(nodes, is_open, id).size
+    }
+  }
+
   limbs[..terminal_count * width].fill(0)
   limbs[complete * width] = 1
+  proof big.value_of_zeros(limbs[..width])
   for id in terminal_count..nodes.size {
-    node = nodes[id]
-    high = if is_open[node.team] { node.high } else { dead_end }
-    var carry: i128 = 0
-    for i in 0..width {
-      sum = carry + limbs[node.low * width + i] + limbs[high * width + i]
-      limbs[id * width + i] = u64.wrap(sum)
-      carry = sum >> 64
+    invariant every done in 0..id {
+      value_at(limbs, width, done) == open_endings(nodes, is_open, done).size
     }
 
-    if carry != 0 { return false }
+    node = nodes[id]
+    high = if is_open[node.team] { node.high } else { dead_end }
+    if not add(edit limbs, width, id, node.low, high) { return false }
+    proof open_endings_of_node(nodes, is_open, id)
   }
 
   true
+}
+
+// Sets a node's count to the sum of two earlier ones. Returns false if that doesn't fit.
+inline fn add(edit limbs: [u64], width: Size, id: Int, low: NodeId, high: NodeId) -> Bool {
+  proved require low < id, high < id, width >= 1, id * width + width <= limbs.size
+  claim every earlier in 0..id {
+    value_at(limbs, width, earlier) == value_at(old limbs, width, earlier)
+  }
+
+  claim if result {
+    value_at(limbs, width, id) == value_at(old limbs, width, low) + value_at(old limbs, width, high)
+  }
+
+  prove low * width + width <= id * width and high * width + width <= id * width
+  spec lows = limbs[low * width..][..width]
+  spec highs = limbs[high * width..][..width]
+  var carry: i128 = 0
+  for i in 0..width {
+    invariant limbs[..id * width] == (old limbs)[..id * width]
+    invariant 0 <= carry <= 1
+    invariant limbs_value(limbs[id * width..][..i]) + place_value(2 * i) * carry
+      == limbs_value(lows[..i]) + limbs_value(highs[..i])
+
+    spec done = limbs[id * width..][..i]
+    sum = carry + limbs[low * width + i] + limbs[high * width + i]
+    limbs[id * width + i] = u64.wrap(sum)
+    carry = sum >> 64
+    proof {
+      big.value_after_push(done, u64.wrap(sum))
+      big.prefix_value_step(lows, i)
+      big.prefix_value_step(highs, i)
+      big.limb_and_carry_value(i, u64.wrap(sum), carry, sum)
+    }
+  }
+
+  carry == 0
+}
+
+proof fn zero_has_only_zero_limbs(limbs: [u64]) {
+  claim (limbs_value(limbs) == 0) == limbs.all(limb => limb == 0)
+
+  if limbs.size > 0 { zero_has_only_zero_limbs(limbs[1..]) }
 }

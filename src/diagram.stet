@@ -148,7 +148,6 @@ inline fn chain_edges(
     var low_team = teams.end
     for edge in reverse edges {
       invariant teams.first <= low_team <= teams.end and starts_from(nodes, low, low_team)
-      invariant every id in later { starts_from(nodes, id, teams.end) }
 
       high = later[edge.target]
       if edge.choice == 0 or high == dead_end { continue }

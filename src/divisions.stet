@@ -8,6 +8,7 @@ import ./budget { Budget, MemoryLimit, share_for_tables }
 import ./class { Class, PupilId }
 import ./counts { Counts }
 import ./diagram { Diagram, complete, terminal_count }
+import ./endings { Ending, open_endings }
 import ./rules { Team, TeamFault }
 import ./team_list { TeamId }
 
@@ -24,6 +25,13 @@ pub type Divisions {
   // For each allowed team, false if it would take a pupil away from a fixed one.
   is_open: List<Bool>,
   counts: Counts,
+}
+  claim @is_open.size == @diagram.teams.count()
+  claim @counts.are_exact(@diagram.nodes, @is_open)
+
+// Lists the divisions that remain, in the order of their numbers. Each is a list of teams' ids.
+pub spec fn Divisions.remaining(self) -> List<Ending> {
+  open_endings(@diagram.nodes, @is_open, @diagram.root)
 }
 
 pub type FixError =
@@ -44,7 +52,11 @@ pub fn Divisions.new(take class: Class, limit: MemoryLimit) -> Divisions {
   Divisions { class, diagram, is_open, counts }
 }
 
-pub fn Divisions.count(self) -> Nat { @counts.at(@diagram.root) }
+pub fn Divisions.count(self) -> Nat {
+  claim result.value() == @remaining().size
+
+  @counts.at(@diagram.root)
+}
 
 // Returns a different division for each index below the count, with its teams in the class's order.
 pub fn Divisions.at(self, index: Nat) -> List<Team> {
