@@ -8,7 +8,7 @@ import ./budget { Budget, MemoryLimit, share_for_tables }
 import ./class { Class, PupilId }
 import ./counts { Counts }
 import ./diagram { Diagram, complete, terminal_count }
-import ./endings { Ending, open_endings }
+import ./endings { Ending, is_all_open, open_endings, open_endings_differ, open_endings_of_node }
 import ./rules { Team, TeamFault }
 import ./team_list { TeamId }
 
@@ -61,28 +61,71 @@ pub fn Divisions.count(self) -> Nat {
 // Returns a different division for each index below the count, with its teams in the class's order.
 pub fn Divisions.at(self, index: Nat) -> List<Team> {
   require index.compare(@count()) < 0
+  claim @is_at(result, index.value())
   claim rules.is_division(@class, result)
 
-  // At each node, the endings that have its team are numbered before those that don't.
-  var teams = List<Team>(), id = @diagram.root, rest = index
-  while id != complete {
-    node = @diagram.nodes[id]
-    with_team = if @is_open[node.team] { @counts.at(node.high) } else { Nat.zero() }
-    if rest.checked_sub(with_team) is some(beyond) {
-      rest = beyond
-      id = node.low
-    } else {
-      teams.push(@diagram.teams.team(node.team))
-      id = node.high
-    }
-  }
-
+  var teams = @ending_at(index).map(id => @diagram.teams.team(id))
   teams.sort_by(team => (team.project, team.members[0]))
   if not rules.is_division(@class, teams) {
     panic("the diagram has a division that breaks the rules")
   }
 
   teams
+}
+
+// These teams, in some order, are the remaining division with this index.
+pub spec fn Divisions.is_at(self, teams: [Team], index: Int) -> Bool {
+  @remaining().get(index) is some(ending) and is_permutation(teams, @diagram.teams.named(ending))
+}
+
+// No two indexes give the same division: the earlier one has a team that the later doesn't.
+pub proof fn each_has_its_own_index(
+  divisions: Divisions,
+  earlier: [Team],
+  later: [Team],
+  i: Int,
+  j: Int,
+) {
+  spec teams = divisions.diagram.teams
+
+  require teams.has_no_repeats()
+  require divisions.is_at(earlier, i), divisions.is_at(later, j), i < j
+
+  claim any team in earlier { not later.has(team) }
+
+  (one, other) = (divisions.remaining()[i], divisions.remaining()[j])
+  open_endings_differ(divisions.diagram.nodes, divisions.is_open, divisions.diagram.root, i, j)
+  if one.first_where(id => not other.has(id)) is some(id) {
+    prove teams.named(one).has(teams.listed(id)) and not teams.named(other).has(teams.listed(id))
+    permutation_has_same_items(later, teams.named(other))
+  }
+}
+
+fn Divisions.ending_at(self, index: Nat) -> Ending {
+  proved require index.value() < @remaining().size
+  claim result == @remaining()[index.value()]
+
+  // At each node, the endings that have its team are numbered before those that don't.
+  var ending = Ending(), id = @diagram.root, rest = index
+  while id != complete {
+    spec below = open_endings(@diagram.nodes, @is_open, id)
+
+    invariant id < @diagram.nodes.size and rest.value() < below.size
+    invariant ending + below[rest.value()] == @remaining()[index.value()]
+
+    node = @diagram.nodes[id]
+    proof open_endings_of_node(@diagram.nodes, @is_open, id)
+    with_team = if @is_open[node.team] { @counts.at(node.high) } else { Nat.zero() }
+    if rest.checked_sub(with_team) is some(beyond) {
+      rest = beyond
+      id = node.low
+    } else {
+      ending.push(node.team)
+      id = node.high
+    }
+  }
+
+  ending
 }
 
 // Visits every allowed team, or just those that are in a remaining division, in the class's order.

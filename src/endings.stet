@@ -1,5 +1,5 @@
 // What a diagram means, for the claims about it. None of this is compiled.
-import ./diagram { Node, complete, terminal_count }
+import ./diagram { Node, complete, is_ordered, starts_from, terminal_count }
 import ./team_list { TeamId }
 
 // The teams where a path goes high, on its way from some node to `complete`.
@@ -52,4 +52,48 @@ proof fn open_with_team(rests: [Ending], is_open: [Bool], team: TeamId) {
     }
 
   if rests.size > 0 { open_with_team(rests[..rests.size - 1], is_open, team) }
+}
+
+// An ending only has its node's team and later ones, and has none twice.
+pub proof fn endings_rise(nodes: [Node], team_count: Int, id: Int, first: Int) {
+  require is_ordered(nodes, team_count), starts_from(nodes, id, first)
+  decreases id
+  claim every ending in endings(nodes, id) {
+    every team in ending { first <= team < team_count }
+  }
+
+  if id >= terminal_count {
+    endings_rise(nodes, team_count, nodes[id].high, nodes[id].team + 1)
+    endings_rise(nodes, team_count, nodes[id].low, nodes[id].team + 1)
+  }
+}
+
+// Of any two endings, the earlier has a team that the later doesn't.
+pub proof fn open_endings_differ(
+  nodes: [Node],
+  is_open: [Bool],
+  id: Int,
+  earlier: Int,
+  later: Int,
+) {
+  spec all = open_endings(nodes, is_open, id)
+
+  require is_ordered(nodes, is_open.size), 0 <= id < nodes.size, 0 <= earlier < later < all.size
+  decreases id
+
+  claim any team in all[earlier] { not all[later].has(team) }
+
+  node = nodes[id]
+  open_endings_of_node(nodes, is_open, id)
+  highs = open_endings(nodes, is_open, node.high)
+  lows = open_endings(nodes, is_open, node.low)
+  with_team = if is_open[node.team] { highs.size } else { 0 }
+  if later < with_team {
+    open_endings_differ(nodes, is_open, node.high, earlier, later)
+    endings_rise(nodes, is_open.size, node.high, node.team + 1)
+  } else if earlier < with_team {
+    prove all[earlier][0] == node.team and all[later] == lows[later - with_team]
+  } else {
+    open_endings_differ(nodes, is_open, node.low, earlier - with_team, later - with_team)
+  }
 }

@@ -13,6 +13,22 @@ const member_bytes = 4
 
 pub type TeamList { entries: List<Entry> = [], all_members: List<PupilId> = [] }
 
+// The team with this id, for claims.
+pub spec fn TeamList.listed(self, id: Int) -> Team {
+  entry = @entries.get(id) else return Team { project: 0, members: [] }
+  members = @all_members.slice(entry.first_member, entry.first_member + entry.size) else []
+  Team { project: entry.project, members }
+}
+
+pub spec fn TeamList.named(self, ids: [TeamId]) -> List<Team> { ids.map(id => @listed(id)) }
+
+// No team is listed twice. This is only tested, so the claims that need it say so.
+pub spec fn TeamList.has_no_repeats(self) -> Bool {
+  every id in 0..@count() {
+    every earlier in 0..id { @listed(earlier) != @listed(id) }
+  }
+}
+
 pub fn TeamList.new() -> TeamList { TeamList {} }
 
 pub fn TeamList.count(self) -> Size { @entries.size }
@@ -26,6 +42,8 @@ pub fn TeamList.members(self, id: Int) -> [PupilId] {
 }
 
 pub fn TeamList.team(self, id: Int) -> Team {
+  claim result == @listed(id)
+
   Team { project: @project(id), members: @members(id) }
 }
 
