@@ -3,13 +3,18 @@
 // A division places each pupil once, so it has a given team exactly when it has no other team with
 // any of those pupils. Fixing a team therefore just closes the high edges of its rivals' nodes.
 // That needs no new nodes, so it can't run out of memory, and it's easily undone.
+part proofs/fixing
+
 import big { Nat }
 import ./budget { Budget, MemoryLimit, share_for_tables }
 import ./class { Class, PupilId }
 import ./counts { Counts }
 import ./diagram { Diagram, complete, terminal_count }
-import ./endings { Ending, is_all_open, open_endings, open_endings_differ, open_endings_of_node }
-import ./rules { Team, TeamFault }
+import ./endings {
+  Ending, endings, endings_rise, is_all_open, open_endings, open_endings_differ,
+  open_endings_of_node,
+}
+import ./rules { Team, TeamFault, is_same_team, times_placed }
 import ./team_list { TeamId }
 
 // The most memory that a question needs: a flag for each node, and for each team two flags, an id
@@ -26,12 +31,46 @@ pub type Divisions {
   is_open: List<Bool>,
   counts: Counts,
 }
+  claim every team in @fixed { can_be_fixed(team, @class.pupils.size) }
   claim @is_open.size == @diagram.teams.count()
+  claim every id, is_open in @is_open { is_open == has_no_rival(@diagram.teams.listed(id), @fixed) }
   claim @counts.are_exact(@diagram.nodes, @is_open)
+  claim every method {
+    identical(@class, old @class) and identical(@diagram, old @diagram)
+  }
 
-// Lists the divisions that remain, in the order of their numbers. Each is a list of teams' ids.
+// Lists all the divisions in the diagram, whatever is fixed. Each is a list of teams' ids.
+pub spec fn Divisions.all(self) -> List<Ending> { endings(@diagram.nodes, @diagram.root) }
+
+// Lists the divisions that remain, in the order of their numbers.
 pub spec fn Divisions.remaining(self) -> List<Ending> {
   open_endings(@diagram.nodes, @is_open, @diagram.root)
+}
+
+pub spec fn Divisions.has_team(self, division: Ending, team: Team) -> Bool {
+  any id in division { is_same_team(@diagram.teams.listed(id), team) }
+}
+
+// That the search only finds such divisions is tested, so the claims that need it say so.
+pub spec fn Divisions.places_everyone_once(self) -> Bool {
+  every division in @all() {
+    is_partition(@diagram.teams.named(division), @class.pupils.size)
+  }
+}
+
+// After any fixing and unfixing, what remains is exactly the divisions that have every fixed team.
+pub proof fn remaining_have_the_fixed_teams(divisions: Divisions) {
+  require divisions.places_everyone_once()
+  claim divisions.remaining() == divisions.all().filter(division => {
+    every team in divisions.fixed { divisions.has_team(division, team) }
+  })
+
+  prove every division in divisions.all() {
+    is_all_open(division, divisions.is_open)
+      == every team in divisions.fixed { divisions.has_team(division, team) }
+  } by {
+    open_means_fixed(divisions, division)
+  }
 }
 
 pub type FixError =
@@ -176,37 +215,66 @@ fn Divisions.possible_teams(self) -> List<Bool> {
 }
 
 // Keeps just the divisions that have this team. If there are none, it fails and changes nothing.
-pub fn Divisions.fix(edit self, take team: Team) {
+pub fn Divisions.fix(edit self, team: Team) {
+  spec with_team = (old self).remaining().filter(ending => (old self).has_team(ending, team))
+  spec is_free = every other in old @fixed {
+    every pupil in team.members { not other.members.has(pupil) }
+  }
+
+  claim if (old self).places_everyone_once() {
+    succeeds == (rules.is_allowed(old @class, team) and is_free and with_team.size > 0)
+      and if succeeds { @remaining() == with_team }
+  }
+
+  claim if succeeds {
+    @fixed.last() is some(newest) and is_same_team(newest, team) and @fixed == old @fixed + [newest]
+  }
+
+  claim if fails {
+    @fixed == old @fixed and @remaining() == (old self).remaining()
+  }
+
   if rules.team_fault(@class, team) is some(fault) { fail FixError.not_allowed(fault) }
   for pupil in team.members {
     if @fixed.any(other => other.members.has(pupil)) { fail FixError.already_fixed(pupil) }
   }
 
-  team.members.sort()
-  @fixed.push(team)
-  @filter()
+  spec start = self
+  earlier = @fixed
+  sorted = Team { ..team, members: team.members.sorted() }
+  @set_fixed(earlier + [sorted])
+  proof one_more_fixed(start, self, team, @fixed[earlier.size])
   if @count().is_zero() {
-    @fixed.pop()
-    @filter()
+    @set_fixed(earlier)
+    prove @is_open == start.is_open
     fail FixError.leaves_none
   }
 }
 
+// Releases the fixed team that has this pupil, and no other.
 pub fn Divisions.unfix(edit self, pupil: PupilId) {
+  claim match (old @fixed).find_where(team => team.members.has(pupil)) {
+    some(position) => succeeds and @fixed == (old @fixed).without(position)
+    none => fails and identical(self, old self)
+  }
+
   position = @fixed.find_where(team => team.members.has(pupil)) else fail FixError.not_fixed(pupil)
-  @fixed.remove(position)
-  @filter()
+  @set_fixed(@fixed[..position] + @fixed[position + 1..])
 }
 
-fn Divisions.filter(edit self) {
+fn Divisions.set_fixed(edit self, take fixed: List<Team>) {
+  proved require every team in fixed { can_be_fixed(team, @class.pupils.size) }
+  claim @fixed == fixed
+
   teams = @diagram.teams
   for id in 0..teams.count() {
     members = teams.members(id)
-    @is_open[id] = @fixed.all(team => {
+    @is_open[id] = fixed.all(team => {
       is_same = team.project == teams.project(id) and team.members == members
       is_same or not members.any(pupil => team.members.has(pupil))
     })
   }
 
+  @fixed = fixed
   @counts.recount(@diagram.nodes, @is_open)
 }

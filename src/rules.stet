@@ -58,7 +58,7 @@ pub fn is_division(class: Class, teams: [Team]) -> Bool {
 
 fn is_within(number: Int, limits: Limits) -> Bool { limits.least <= number <= limits.most }
 
-spec fn is_allowed(class: Class, team: Team) -> Bool {
+pub spec fn is_allowed(class: Class, team: Team) -> Bool {
   class.projects.get(team.project) is some(project)
     and project.team_size.least <= team.members.size <= project.team_size.most
     and every member in team.members {
@@ -68,6 +68,11 @@ spec fn is_allowed(class: Class, team: Team) -> Bool {
     }
 }
 
-spec fn times_placed(teams: [Team], pupil: Int) -> Int {
+pub spec fn times_placed(teams: [Team], pupil: Int) -> Int {
   teams.sum(team => team.members.count(member => member == pupil))
+}
+
+// They're on the same project and have the same pupils, in any order.
+pub spec fn is_same_team(one: Team, other: Team) -> Bool {
+  one.project == other.project and is_permutation(one.members, other.members)
 }

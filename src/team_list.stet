@@ -12,9 +12,15 @@ const entry_bytes = 16
 const member_bytes = 4
 
 pub type TeamList { entries: List<Entry> = [], all_members: List<PupilId> = [] }
+  claim every entry in @entries {
+    entry.first_member + entry.size <= @all_members.size
+      and @all_members[entry.first_member..entry.first_member + entry.size].is_sorted()
+  }
 
 // The team with this id, for claims.
 pub spec fn TeamList.listed(self, id: Int) -> Team {
+  claim result.members.is_sorted()
+
   entry = @entries.get(id) else return Team { project: 0, members: [] }
   members = @all_members.slice(entry.first_member, entry.first_member + entry.size) else []
   Team { project: entry.project, members }
@@ -33,10 +39,16 @@ pub fn TeamList.new() -> TeamList { TeamList {} }
 
 pub fn TeamList.count(self) -> Size { @entries.size }
 
-pub fn TeamList.project(self, id: Int) -> ProjectId { @entries[id].project }
+pub fn TeamList.project(self, id: Int) -> ProjectId {
+  claim result == @listed(id).project
+
+  @entries[id].project
+}
 
 // The members are in the order of the class file.
 pub fn TeamList.members(self, id: Int) -> [PupilId] {
+  claim result == @listed(id).members
+
   entry = @entries[id]
   @all_members[entry.first_member..entry.first_member + entry.size]
 }
