@@ -97,3 +97,35 @@ pub proof fn open_endings_differ(
     open_endings_differ(nodes, is_open, node.low, earlier - with_team, later - with_team)
   }
 }
+
+pub spec fn includes(ids: [u32], wanted: Int) -> Bool { ids.any(id => id == wanted) }
+
+// Some open ending below this node has the team.
+pub spec fn is_used(nodes: [Node], is_open: [Bool], id: Int, team: Int) -> Bool {
+  opaque
+  any ending in open_endings(nodes, is_open, id) { includes(ending, team) }
+}
+
+// A node uses its children's teams, and its own if there's an ending below its high edge.
+pub spec fn follows_children(nodes: [Node], is_open: [Bool], id: Int, team: Int) -> Bool {
+  node = nodes.get(id) else return false
+  is_own = team == node.team and open_endings(nodes, is_open, node.high).size > 0
+  by_high = is_open.get(node.team) == true and (is_own or is_used(nodes, is_open, node.high, team))
+  is_used(nodes, is_open, id, team) == (by_high or is_used(nodes, is_open, node.low, team))
+}
+
+pub proof fn uses_of_node(nodes: [Node], is_open: [Bool], id: Int, team: Int) {
+  require is_ordered(nodes, is_open.size), terminal_count <= id < nodes.size
+  claim follows_children(nodes, is_open, id, team)
+
+  node = nodes[id]
+  highs = open_endings(nodes, is_open, node.high)
+  open_endings_of_node(nodes, is_open, id)
+  with_team = highs.map(rest => [node.team] + rest)
+  prove every i, rest in highs {
+    includes(with_team[i], team) == (team == node.team or includes(rest, team))
+  }
+
+  prove (is_used(nodes, is_open, node.high, team) or (team == node.team and highs.size > 0))
+    == any ending in with_team { includes(ending, team) }
+}
