@@ -26,7 +26,7 @@ const question_bytes_per_team = 10
 pub type Divisions {
   pub readonly class: Class,
   diagram: Diagram,
-  fixed: List<Team> = [],
+  pub readonly fixed: List<Team> = [],
   // For each allowed team, false if it would take a pupil away from a fixed one.
   is_open: List<Bool>,
   counts: Counts,

@@ -40,6 +40,12 @@ pub fn Session.new(take divisions: Divisions, dice: Dice) -> Session { Session {
 
 // A question that's refused prints nothing and changes nothing.
 pub fn Session.answer(edit self, question: Str) {
+  claim if fails { Console.print never called }
+  claim if fails {
+    @divisions.fixed == old @divisions.fixed
+      and @divisions.remaining() == (old @divisions).remaining()
+  }
+
   words = class_file.words(question)
   match words {
     [] => {}
@@ -49,7 +55,7 @@ pub fn Session.answer(edit self, question: Str) {
     ["teams"] => @print_teams(only_possible: true)
     ["teams", "all"] => @print_teams(only_possible: false)
     ["show", number] => @show(number)
-    ["draw"] => @print_division(@dice.below(@nonzero_count()))
+    ["draw"] => @draw()
     ["fix", project, _, ..] => @fix(project, words[2..])
     ["unfix", pupil] => @unfix(pupil)
     else => fail QuestionError.unknown_question
@@ -91,11 +97,26 @@ fn Session.nonzero_count(self) -> Nat {
 }
 
 fn Session.show(self, digits: Str) {
+  spec asked = Nat.parse_decimal(digits, digits.size)
+  claim succeeds == (asked is some(number) and 1 <= number.value() <= @divisions.remaining().size)
+  claim before Divisions.at(_, index) {
+    asked is some(number) and number.value() == index.value() + 1
+  }
+
   count = @nonzero_count()
   number = Nat.parse_decimal(digits, digits.size) else fail QuestionError.bad_number(count)
   index = number.checked_sub(Nat.from_u64(1)) else fail QuestionError.bad_number(count)
   if index.compare(count) >= 0 { fail QuestionError.bad_number(count) }
   @print_division(index)
+}
+
+fn Session.draw(edit self) {
+  // The dice choose among all the remaining divisions, and nothing else does.
+  claim before Dice.below(_, limit) { limit.value() == (old @divisions).remaining().size }
+  claim before Divisions.at(_, index) { last Dice.below returned thrown and thrown == index }
+  claim Dice.below.calls.size <= 1
+
+  @print_division(@dice.below(@nonzero_count()))
 }
 
 fn Session.print_division(self, index: Nat) {
