@@ -77,6 +77,8 @@ fn level(
   edit budget: Budget,
   describe: fn(Int, edit [Bool]),
 ) -> List<u64> {
+  claim budget.used - old budget.used == if succeeds { result.size * word_bytes } else { 0 }
+
   word_count = item_count.ceil_div(block_size) * feature_count
   budget.spend(word_count * word_bytes)
   var words = List.filled(word_count, u64(0)), features = List.filled(feature_count, false)

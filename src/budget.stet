@@ -57,6 +57,7 @@ pub fn Budget.spend(edit self, bytes: Size) {
 
 pub fn Budget.refund(edit self, bytes: Size) {
   require bytes <= @used
+  claim @used == old @used - bytes and @limit == old @limit
 
   @used -= bytes
 }

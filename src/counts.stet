@@ -29,6 +29,9 @@ spec fn value_at(limbs: [u64], width: Int, id: Int) -> Int {
 pub fn Counts.new(nodes: [Node], is_open: [Bool], edit budget: Budget) -> Counts {
   proved require is_ordered(nodes, is_open.size)
   claim if succeeds { result.are_exact(nodes, is_open) }
+  claim if succeeds {
+    budget.used - old budget.used == result.limbs.size * limb_bytes
+  }
 
   var counts = Counts { width: 0, limbs: [] }
   loop {

@@ -169,6 +169,9 @@ inline fn chain_edges(
 }
 
 inline fn append(edit nodes: List<Node>, node: Node, edit budget: Budget) -> NodeId {
+  claim budget.used - old budget.used == (nodes.size - old nodes.size) * node_bytes
+  claim if fails { nodes == old nodes }
+
   budget.spend(node_bytes)
   nodes.push(node)
   u32(nodes.size - 1)

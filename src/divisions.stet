@@ -81,6 +81,12 @@ pub type FixError =
 
 // Fails with TooComplex unless the whole diagram and its counts fit within the limit.
 pub fn Divisions.new(take class: Class, limit: MemoryLimit) -> Divisions {
+  // Once a table hasn't fitted, no other is begun. The counts come last, so none is partial.
+  claim before Budget.spend(_, _) { Budget.spend never failed }
+  claim if succeeds {
+    result.fixed.is_empty() and result.remaining() == result.all()
+  }
+
   var budget = Budget.new(share_for_tables(limit))
   diagram = Diagram.new(class, edit budget)
   budget.spend(diagram.nodes.size * question_bytes_per_node)
@@ -88,6 +94,7 @@ pub fn Divisions.new(take class: Class, limit: MemoryLimit) -> Divisions {
   budget.spend(class.pupils.size * class.pupils.size)  // This is for the table of partners.
   is_open = List.filled(diagram.teams.count(), true)
   counts = Counts.new(diagram.nodes, is_open, edit budget)
+  proof endings_rise(diagram.nodes, is_open.size, diagram.root, 0)
   Divisions { class, diagram, is_open, counts }
 }
 

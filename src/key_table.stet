@@ -40,6 +40,10 @@ pub inline fn KeyTable.add_all(edit self, keys: [u64], edit budget: Budget, visi
 
 // Frees the table, and returns its keys end to end, in the order of their ids. They stay paid for.
 pub fn KeyTable.into_keys(take self, edit budget: Budget) -> List<u64> {
+  claim if succeeds {
+    budget.used - old budget.used == (result.size - @words.size) * word_bytes
+  }
+
   budget.spend(@count * @width * word_bytes)
   var keys = List.filled(@count * @width, u64(0))
   each_used_slot(@words, @width, slot => {
@@ -80,6 +84,14 @@ inline fn KeyTable.find_or_insert(edit self, key: [u64]) -> u32 {
 
 // Keeps a quarter of the slots free, so that a search soon reaches one.
 fn KeyTable.make_room(edit self, new_keys: Size, edit budget: Budget) {
+  claim budget.used - old budget.used == (@words.size - old @words.size) * word_bytes
+  claim if fails { identical(self, old self) }
+
+  // The old slots and the new ones are both in memory for a moment.
+  claim if @words.size != old @words.size {
+    old budget.used + @words.size * word_bytes <= budget.limit
+  }
+
   var slot_count = @slot_count
   while @count + new_keys > slot_count / 4 * 3 { slot_count *= 2 }
   if slot_count == @slot_count { return }
@@ -96,6 +108,8 @@ fn KeyTable.make_room(edit self, new_keys: Size, edit budget: Budget) {
 }
 
 fn free_slots(slot_count: Size, width: Size, edit budget: Budget) -> List<u64> {
+  claim budget.used - old budget.used == if succeeds { result.size * word_bytes } else { 0 }
+
   budget.spend(slot_count * (width + 1) * word_bytes)
   List.filled(slot_count * (width + 1), u64(0))
 }

@@ -43,6 +43,10 @@ const exit_bad_input: u8 = 2
 const exit_too_complex: u8 = 3
 
 fn main() -> u8 {
+  // No question is answered unless the whole class fitted.
+  claim before Session.answer(_, _) { Divisions.new returned _ }
+  claim if Divisions.new failed _ { result == exit_too_complex and Console.print never called }
+
   options = cli.read<Options>("teams") catch e { return cli.report(e) }
   limit = options.memory.bytes
   text = io.read_text(options.class_file.path(), max_bytes: largest_file(limit)) catch e {

@@ -35,6 +35,10 @@ pub spec fn TeamList.has_no_repeats(self) -> Bool {
   }
 }
 
+spec fn TeamList.bytes(self) -> Int {
+  @entries.size * entry_bytes + @all_members.size * member_bytes
+}
+
 pub fn TeamList.new() -> TeamList { TeamList {} }
 
 pub fn TeamList.count(self) -> Size { @entries.size }
@@ -69,6 +73,8 @@ pub fn TeamList.add_led_by(
   others: [PupilId],
   edit budget: Budget,
 ) {
+  claim budget.used - old budget.used == @bytes() - (old self).bytes()
+
   size = class.projects[project].team_size
   var members: List<PupilId> = [leader]
   if size.least == 1 { @add(project, members, edit budget) }
@@ -125,6 +131,9 @@ fn Feuds.among(class: Class, pupils: [PupilId]) -> Feuds {
 }
 
 fn TeamList.add(edit self, project: ProjectId, members: [PupilId], edit budget: Budget) {
+  claim budget.used - old budget.used == @bytes() - (old self).bytes()
+  claim if fails { identical(self, old self) }
+
   budget.spend(entry_bytes + members.size * member_bytes)
   first_member = @all_members.size
   @entries.push(Entry { first_member, size: u32(members.size), project })
