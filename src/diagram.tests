@@ -1,4 +1,4 @@
-import ./helpers { as_model, diagram_for, one_project }
+import ./helpers { ample_budget, as_model, diagram_for, one_project, plan_for }
 import ./model { ModelDivision, random_class }
 
 fn Diagram.endings(self, id: NodeId) -> List<ModelDivision> {
@@ -48,4 +48,17 @@ test "states of several words give the model's divisions too" {
   })
 
   expect without_choir.sorted() == class.divisions()
+}
+
+test "reducing pays for the nodes, and gets back what the layers cost" {
+  class = random_class(each(0..100))
+  plan = plan_for(class.file())
+  var budget = ample_budget()
+  layers = search.explore(plan, class.wishes.size, edit budget) else return
+  other_bytes = budget.used - layers.sum(layer => layer.paid_bytes())
+  var nodes = List.filled(terminal_count, Node { team: 0, low: dead_end, high: dead_end })
+  _ = reduce(plan, layers, edit nodes, edit budget)
+
+  // The id is the root's.
+  expect budget.used == other_bytes + (nodes.size - terminal_count) * node_bytes + id_bytes
 }

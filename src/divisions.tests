@@ -1,7 +1,7 @@
 import random
 import ./budget { TooComplex, max_limit }
 import ./class_file
-import ./helpers { as_model, two_ways_each }
+import ./helpers { ample_budget, as_model, two_ways_each }
 import ./model { ModelDivision, ModelTeam, random_class }
 
 fn divisions_of(file: Str) -> Divisions { Divisions.new(class_file.parse(file), max_limit) }
@@ -28,6 +28,19 @@ test "under any memory limit, a class is refused or counted in full" {
   }
 
   expect has_fitted
+}
+
+test "a class is only accepted if there's room to ask it anything" {
+  class = class_file.parse(two_ways_each(300))
+  var budget = ample_budget()
+  diagram = Diagram.new(class, edit budget)
+  expect diagram.nodes.size == 602 and diagram.teams.count() == 600
+
+  // A node has a count of five limbs and a flag, and each two pupils have a flag as partners. Under
+  // a limit this low, the tables get half.
+  needed = budget.used + 602 * (5 * 8 + 1) + 600 * question_bytes_per_team + 300 * 300
+  expect Divisions.new(class, 2 * needed) succeeds
+  expect Divisions.new(class, 2 * (needed - 1)) fails TooComplex {}
 }
 
 test "each of the model's divisions has exactly one index" {

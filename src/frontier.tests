@@ -33,3 +33,9 @@ test "a pupil has a bit to themselves until their last chance" {
 
   expect finished.size == class.wishes.size
 }
+
+test "every seat is paid for" {
+  var budget = ample_budget()
+  frontier = Frontier.of(plan_for(one_project(6, "size 2")), 6, edit budget) else panic("it has 15")
+  expect budget.used == frontier.seats_by_stage.sum(seats => seats.size) * seat_bytes
+}

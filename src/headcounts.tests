@@ -17,3 +17,9 @@ test first_sizes {
   7, "size 1-4 teams 0-2" => [3, 4]
   7, "size 1-4 teams 6-9" => [1, 2]
 }
+
+test "every row is paid for" {
+  var budget = ample_budget()
+  all = after_each(plan_for(one_project(9, "size 1-4 teams 3-6")).stages, 9, edit budget)
+  expect budget.used == all.sum(later => later.can_place.sum(row => row_bytes + row.size))
+}

@@ -1,4 +1,5 @@
-import ./helpers { as_model, one_project, plan_for }
+import ./class_file
+import ./helpers { ample_budget, as_model, one_project, plan_for }
 import ./model { ModelClass, ModelProject, ModelTeam, random_class }
 
 fn Plan.teams_in(self, stage: Stage) -> List<ModelTeam> {
@@ -43,4 +44,11 @@ test "a quota that can't be broken needs no tally" {
 test "an absurd quota doesn't need an absurd tally" {
   plan = plan_for(one_project(3, "size 1 teams {Size.max_items()}"))
   expect plan.stages.map(stage => stage.tally_cap) == [1, 2, 0]
+}
+
+test "a plan pays for its teams and its stages" {
+  var budget = ample_budget()
+  plan = Plan.new(class_file.parse(one_project(4, "size 2 teams 2")), edit budget)
+  expect plan.teams.count() == 6 and plan.stages.size == 3
+  expect budget.used == 6 * (16 + 2 * 4) + 3 * stage_bytes
 }

@@ -28,3 +28,15 @@ test "choices that place the same pupils lead to one state" {
   // For example, once the first three are placed, so are one or all of the other three: 4 states.
   expect layers.map(layer => layer.state_count()) == [1, 5, 7, 4, 2]
 }
+
+test "the search pays for its layers, and gets back what it paid for its scratch tables" {
+  class = random_class(each(0..100))
+  (plan, pupil_count) = (plan_for(class.file()), class.wishes.size)
+  var budget = ample_budget(), setup = ample_budget()
+  layers = explore(plan, pupil_count, edit budget) else return
+  _ = Frontier.of(plan, pupil_count, edit setup)
+  _ = headcounts.after_each(plan.stages, pupil_count, edit setup)
+
+  // The word is the state that the search ends in.
+  expect budget.used == setup.used + layers.sum(layer => layer.paid_bytes()) + word_bytes
+}
