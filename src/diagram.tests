@@ -22,6 +22,51 @@ fn Diagram.expect_reduced(self) {
   }
 }
 
+// Checks that every path places each pupil once, without listing the paths. For that, all of a
+// node's endings have to place the same pupils, which are the bits of a number here.
+fn Diagram.expect_everyone_once(self, pupil_count: Size) {
+  var placed = List.filled(@nodes.size, 0)
+  for id in terminal_count..@nodes.size {
+    node = @nodes[id]
+    members = @teams.members(node.team).sum(pupil => 1 << pupil)
+    placed[id] = members | placed[node.high]
+    expect members & placed[node.high] == 0
+    expect node.low == dead_end or placed[node.low] == placed[id]
+  }
+
+  expect @root == dead_end or placed[@root] == (1 << pupil_count) - 1
+}
+
+// Returns the fewest and the most teams that the project has in any division.
+fn Diagram.team_counts(self, project: Int) -> (Int, Int) {
+  var ranges = List.filled(@nodes.size, (0, 0))
+  for id in terminal_count..@nodes.size {
+    node = @nodes[id]
+    own = Int(@teams.project(node.team) == project)
+    high = (ranges[node.high].0 + own, ranges[node.high].1 + own)
+    low = if node.low == dead_end { high } else { ranges[node.low] }
+    ranges[id] = (min(low.0, high.0), max(low.1, high.1))
+  }
+
+  ranges[@root]
+}
+
+// The proofs about fixing and numbering assume the first two of these.
+test "in larger classes, no team is repeated, and every path places everyone within the limits" {
+  class = random_class(each(0..100), most_pupils: 13)
+  diagram = diagram_for(class.file())
+  teams = List.filled_by(diagram.teams.count(), id => as_model(diagram.teams.team(id)))
+  expect teams.sorted() == class.teams()
+  diagram.expect_everyone_once(class.wishes.size)
+  if diagram.root == dead_end { return }
+
+  for id, project in class.projects {
+    (least, most) = project.team_count else continue
+    (fewest_found, most_found) = diagram.team_counts(id)
+    expect least <= fewest_found and most_found <= most
+  }
+}
+
 test "the diagram has the model's divisions, and no node to spare" {
   class = random_class(each(0..500))
   diagram = diagram_for(class.file())

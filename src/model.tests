@@ -16,7 +16,8 @@ pub type ModelTeam = (Int, List<Int>)
 // Its teams are sorted.
 pub type ModelDivision = List<ModelTeam>
 
-pub fn random_class(seed: Int) -> ModelClass {
+// Only a class of the default size is small enough to list its divisions.
+pub fn random_class(seed: Int, most_pupils: Int = 7) -> ModelClass {
   var rng = random.new(seed), class = ModelClass { projects: [], wishes: [], apart: [] }
   for _ in 0..1 + rng.below(4) {
     least_size = [1, 1, 1, 2, 2, 3][rng.below(6)]
@@ -30,7 +31,7 @@ pub fn random_class(seed: Int) -> ModelClass {
   }
 
   all_projects = List.filled_by(class.projects.size, id => id)
-  for pupil in 0..1 + max(rng.below(7), rng.below(7)) {
+  for pupil in 0..1 + max(rng.below(most_pupils), rng.below(most_pupils)) {
     wish_count = min([1, 2, 2, 3, 3][rng.below(5)], all_projects.size)
     class.wishes.push(rng.sample(all_projects, wish_count))
     for other in 0..pupil {
