@@ -14,6 +14,7 @@
 5. Fixing a team leaves exactly the divisions that have it, and two pupils are shown as partners
    only if, and whenever, one of those divisions puts them together.
 6. A class that's too complex for the memory limit is refused, and no partial count is given.
+   Whether it's refused or not, the process stays within any limit that it can start in.
 
 ## Other rules
 - The memory limit covers the whole process. The program counts as 2 MiB, and each byte of the class

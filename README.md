@@ -68,18 +68,43 @@ another limit, up to 32G. What matters is how much freedom the pupils have, more
 
 ## What's proved, checked and tested
 
-- **Checked on every call:** a division that's shown or drawn places each pupil exactly once, and
-  obeys the sign-ups, the limits and the pairs to keep apart. The program would stop sooner than
-  print one that doesn't.
-- **Proved:** that check accepts a division exactly when it keeps those rules. The random number
-  behind a draw is below the count. The memory budget grants a request exactly when it fits within
-  the limit.
-- **Only tested:** reading the class file, that the diagram has every division just once, and the
-  counts, numbers, partners and fixed teams that come from it. Those are compared with a model that
-  tries every division of small classes, and large counts with formulas. The fairness of a draw is
-  tested statistically.
-- **Measured by hand:** that the whole process stays within `--memory`. The budget covers the large
-  tables, and keeps a margin for the allocator. It doesn't count the class file itself.
+The proofs start from the finished diagram. They show that the answers are true to it, and the
+tests show that it holds the right divisions.
+
+**Proved,** for every call that returns:
+- The count is exactly how many divisions remain in the diagram, however large that is.
+- `show` accepts just the numbers from 1 up to the count, and each gives the remaining division at
+  that place in one list of them all. No two give the same teams, *provided that no team is listed
+  twice*.
+- A draw gives the division for the first random number that's below the count, and every such
+  number comes from equally many strings of random bytes. So a draw is fair if those bytes are.
+- After any fixing and unfixing, what remains is exactly the divisions that have every fixed team.
+  A `fix` is accepted exactly when the team is allowed, none of its pupils is in a fixed team, and a
+  remaining division has it. Both hold *provided that each division in the diagram places every
+  pupil once*. `unfix` releases just that pupil's team.
+- A refused question prints no answer, and leaves the fixed teams and the divisions as they were.
+- Two pupils are partners, and a team is possible, exactly when a remaining division says so.
+- The budget grants memory exactly when it fits. Teams, nodes, counts, hash slots and index words
+  are paid for as they're added. Once a table hasn't fitted, no other is begun, no question is
+  answered, and the exit code is 3.
+
+**Checked at run time.** The program would stop sooner than break one of these.
+- A division that's shown or drawn places each pupil exactly once, and obeys the sign-ups, the
+  limits and the pairs to keep apart. That check is proved to accept just such divisions.
+- Each node is checked as it's made, from which it's proved that no path decides a team twice.
+
+**Only tested:**
+- That the diagram has every allowed division and no other, and the two provisos above. It's
+  compared in full with a model on classes of up to 7 pupils, and every path is checked on classes
+  of up to 13. Counts, teams and partners are compared with a plain search on classes of up to 120
+  (test/reference.py), and counts with formulas on up to 1,000 (test/large.py).
+- That a class which fits is accepted, and that each question comes to an answer.
+- Reading the class file, finding the names in a question, and printing the answers.
+- That the random bytes are even, by statistics.
+- That the other tables are paid for, that paying comes before allocating, and that the whole
+  process stays within `--memory`. test/memory.py measures that at limits from 4M to 1G. It relies
+  on margins for the allocator that were measured on Linux. The program needs about 1 MiB just to
+  refuse a class, and the text of a question isn't counted.
 
 ## How it works
 
@@ -90,5 +115,6 @@ another limit, up to 32G. What matters is how much freedom the pupils have, more
 | frontier, headcounts, choices, search | Find the states between the stages, and merge equal ones |
 | diagram, counts | Reduce those to the diagram, and count the endings below each node |
 | divisions, dice | Number, filter and draw the divisions |
+| endings, proofs/ | What a diagram means, and lemmas about it. These aren't compiled |
 | budget, key_table, bitmap_index | The memory limit, a hash table and an index of the teams |
 | session, main | The questions and the command line |
