@@ -31,6 +31,15 @@ test "questions come from the command line, or else from standard input" with sc
   })
 }
 
+test "a comment doesn't hide the pair or the question on the next line" with scenarios {
+  with_tool(() => {
+    write_file("pasted", four.replace("apart", "# They argue.\u{2028}apart"))
+    expect run_command("pasted 'partners Ann'") == printed(["Ann: Cy Di"])
+    expect run_command("four '# They asked.\nfix Garden Ann Cy' count")
+      == printed(["1 division", "1 division"])
+  })
+}
+
 test "a script stops at a question that's refused" with scenarios {
   with_tool(() => {
     refusal = refused(1, "cuont: that isn't a question, and help lists those that are")
