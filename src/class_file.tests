@@ -1,4 +1,7 @@
+import random
 import ./class { Pupil }
+import ./helpers { line_endings }
+import ./model { random_class }
 
 const sample = """
   # Spring term
@@ -29,6 +32,19 @@ test "a class file gives projects, sign-ups and pairs" {
 test "Windows line endings, a byte-order mark and a repeated pair change nothing" {
   expect parse("\u{feff}" + sample.replace("\n", "\r\n")) == parse(sample)
   expect parse("{sample}\napart Zoë Ann") == parse(sample)
+}
+
+test "every line counts, whatever comments and line endings are around it" {
+  seed = each(0..100)
+  plain = random_class(seed).file()
+  comments = ["", " #", " # apart s0 s1", " #\tשלום\u{200f}"]
+  var rng = random.new(seed), file = ""
+  for line in plain.lines() {
+    file.add(line + comments[rng.below(comments.size)] + line_endings[rng.below(line_endings.size)])
+  }
+
+  expect parse(file) == parse(plain)
+  expect parse(file + "oops") fails :bad_line(number, _) and number == plain.lines().size + 1
 }
 
 // Returns the reason that a line is refused when it follows the sample.

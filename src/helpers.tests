@@ -5,6 +5,18 @@ import ./model { ModelTeam }
 import ./plan { Plan }
 import ./rules { Team }
 
+// Every way to end a line that Unicode has (UAX #14).
+pub const line_endings: List<Text> = [
+  "\n",
+  "\r\n",
+  "\r",
+  "\u{b}",
+  "\u{c}",
+  "\u{85}",
+  "\u{2028}",
+  "\u{2029}",
+]
+
 pub fn ample_budget() -> Budget { Budget.new(max_limit) }
 
 pub fn as_model(team: Team) -> ModelTeam {

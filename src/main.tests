@@ -1,6 +1,6 @@
 // These tests run the real main on a simulated machine.
 import server/scenarios { CommandResult, becomes_true, run_command, start_command, write_file }
-import ./helpers { one_project }
+import ./helpers { line_endings, one_project }
 
 const four = """
   project Robots size 2
@@ -37,6 +37,19 @@ test "a comment doesn't hide the pair or the question on the next line" with sce
     expect run_command("pasted 'partners Ann'") == printed(["Ann: Cy Di"])
     expect run_command("four '# They asked.\nfix Garden Ann Cy' count")
       == printed(["1 division", "1 division"])
+  })
+}
+
+test "each line is a question, whatever comment and line ending it has" with scenarios {
+  with_tool(() => {
+    answers = printed(["3 divisions", "1 division", "3 divisions"])
+    for comment in ["", " # unfix Bo"] {
+      for ending in line_endings {
+        script = ["count", "fix Garden Ann Cy", "unfix Cy", ""].join(comment + ending)
+        expect run_command("four", input: script) == answers
+        expect run_command("four '{script}'") == answers
+      }
+    }
   })
 }
 
