@@ -19,6 +19,8 @@
 ## Other rules
 - The memory limit covers the whole process. The program counts as 2 MiB, and each byte of the class
   file as 32, so a limit of 2M or less refuses every class.
+- Any of Unicode's line breaks ends a line and its comment, in the class file and among the
+  questions. An argument that has several lines is several questions.
 - The same pupils on another project are another team. The teams of one project have no order.
 - A pair who are kept apart may be in different teams of the same project.
 - A `fix` is refused if no remaining division has the team, or if one of its pupils is in a fixed

@@ -3,6 +3,7 @@
 //     project Robots size 3-4 teams 1
 //     pupil Ann wants Robots Garden
 //     apart Ann Bo  # A comment runs to the end of its line.
+import unicode
 import ./class { Class, Limits, Project, any_number }
 
 pub type ParseError = bad_line(line_number: Int, reason: Text) | no_pupils
@@ -32,12 +33,19 @@ SyntaxError is Shown {
 
 pub fn parse(text: Str) -> Class {
   var parsed = Class.new()
-  for index, line in text.trim_prefix("\u{feff}").lines() {
+  normalized = text.trim_prefix("\u{feff}").replace("\r\n", "\n")
+  for index, line in lines(normalized) {
     add_line(edit parsed, line) catch e { fail ParseError.bad_line(index + 1, "{e}") }
   }
 
   if parsed.pupils.is_empty() { fail ParseError.no_pupils }
   parsed
+}
+
+// Splits at everything that an editor may show as a new line, so that a comment can't hide what
+// follows it. A CR LF gives an extra, empty line.
+pub fn lines(text: Str) -> List<Str> {
+  unicode.split_where(text, c => c is '\n'..='\r' | '\u{85}' | '\u{2028}' | '\u{2029}')
 }
 
 // Returns a line's words, up to the first that begins a comment. So a project may be called C#.

@@ -92,11 +92,13 @@ fn answer_stdin(edit session: Session) -> u8 {
   0
 }
 
-// Returns false if the question was refused.
-fn answer(edit session: Session, question: Str) -> Bool {
-  session.answer(question) catch e {
-    _ = report(exit_bad_question, "{question}: {e}")
-    return false
+// Answers the question on each line. If one is refused, it stops there and returns false.
+fn answer(edit session: Session, text: Str) -> Bool {
+  for question in class_file.lines(text) {
+    session.answer(question) catch e {
+      _ = report(exit_bad_question, "{question}: {e}")
+      return false
+    }
   }
 
   true
