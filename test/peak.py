@@ -1,0 +1,44 @@
+"""Measures the built program's peak memory against --memory."""
+import os
+import subprocess
+import sys
+
+from tool import check
+
+KIB, MIB = 1 << 10, 1 << 20
+TOO_COMPLEX = 3
+
+# The kernel starts a child's peak at its parent's size, so Python is too large to be the parent.
+TIME = "/usr/bin/time"
+if sys.platform != "linux" or not os.path.exists(TIME):
+    with open(os.environ["SKIP_FILE"], "w") as file:
+        file.write("measuring memory needs Linux and GNU time")
+    sys.exit(0)
+
+
+def fits(name, limit):
+    """Returns whether the class is accepted. Either way, the program has to stay in the limit."""
+    questions = ["count", "partners s0", "draw", "teams all"]
+    command = [os.environ["PROGRAM"], name, *questions, "--memory", f"{limit // KIB}K"]
+    run = subprocess.run([TIME, "--format=%M", *command], capture_output=True)
+    peak = int(run.stderr.split()[-1]) * KIB
+    assert peak <= limit, f"{name}: {peak / MIB:.1f} MiB at a limit of {limit / MIB:.1f} MiB"
+    if run.returncode != 0:
+        check((run.returncode, run.stdout), (TOO_COMPLEX, b""), name)
+    return run.returncode == 0
+
+
+def measure(name, text, most, should_fit):
+    """Doubles the limit until the class fits, and then closes in on the lowest that it fits in."""
+    with open(name, "w") as file:
+        file.write(text)
+
+    high = 4 * MIB  # A development build takes over 2 MiB just to start.
+    while high <= most and not fits(name, high):
+        high *= 2
+    check(high <= most, should_fit, name)
+
+    low = high // 2
+    for _ in range(4 if should_fit else 0):
+        middle = (low + high) // 2
+        low, high = (low, middle) if fits(name, middle) else (middle, high)
