@@ -16,6 +16,11 @@ if sys.platform != "linux" or not os.path.exists(TIME):
     sys.exit(0)
 
 
+def write(name, text):
+    with open(name, "w") as file:
+        file.write(text)
+
+
 def fits(name, limit):
     """Returns whether the class is accepted. Either way, the program has to stay in the limit."""
     questions = ["count", "partners s0", "draw", "teams all"]
@@ -30,9 +35,7 @@ def fits(name, limit):
 
 def measure(name, text, most, should_fit):
     """Doubles the limit until the class fits, and then closes in on the lowest that it fits in."""
-    with open(name, "w") as file:
-        file.write(text)
-
+    write(name, text)
     high = 4 * MIB  # A development build takes over 2 MiB just to start.
     while high <= most and not fits(name, high):
         high *= 2
