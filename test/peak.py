@@ -21,9 +21,8 @@ def write(name, text):
         file.write(text)
 
 
-def fits(name, limit):
+def fits(name, limit, questions=("count", "partners s0", "draw", "teams all")):
     """Returns whether the class is accepted. Either way, the program has to stay in the limit."""
-    questions = ["count", "partners s0", "draw", "teams all"]
     command = [os.environ["PROGRAM"], name, *questions, "--memory", f"{limit // KIB}K"]
     run = subprocess.run([TIME, "--format=%M", *command], capture_output=True)
     peak = int(run.stderr.split()[-1]) * KIB
