@@ -1,5 +1,8 @@
 // Keeps the large tables within the memory limit. Each one pays for its bytes before it allocates
 // them, so a class is refused before the memory is used, and at the same point on every machine.
+//
+// The allocator wastes up to half of a short list, but only a page or so of a long one. So what's
+// kept for every stage goes end to end in one list, and not in a list for each.
 
 // A team, a state or a node costs at least 8 bytes, so under this limit their ids fit in 32 bits.
 pub const max_limit = 32 << 30
@@ -31,12 +34,6 @@ const allocator_margin = 96 << 20
 // Returns how much of that the tables may have.
 pub fn share_for_tables(limit: MemoryLimit) -> MemoryLimit {
   limit - min(limit / 2, allocator_margin)
-}
-
-// A list that was grown by pushing has up to twice the room that it needs. Only the pages that were
-// written take memory, but a long list gets huge pages.
-pub fn spare_room(list_bytes: Size) -> Size {
-  if list_bytes >= 4 << 20 { 2 << 20 } else { min(2 * list_bytes, 8 << 10) }
 }
 
 pub data TooComplex {}

@@ -9,7 +9,7 @@ import ./budget { Budget, TooComplex }
 import ./class { Class }
 import ./key_table { KeyTable }
 import ./plan { Plan }
-import ./search { Layer }
+import ./search { Layer, Layers }
 import ./team_list { TeamId, TeamList }
 
 const node_bytes = 12
@@ -61,26 +61,18 @@ pub fn Diagram.new(class: Class, edit budget: Budget) -> Diagram {
 }
 
 // Turns the layers into nodes, from the last to the first, and returns the root.
-fn reduce(
-  plan: Plan,
-  take layers: List<Layer>,
-  edit nodes: List<Node>,
-  edit budget: Budget,
-) -> NodeId {
+fn reduce(plan: Plan, take layers: Layers, edit nodes: List<Node>, edit budget: Budget) -> NodeId {
   proved require nodes.size == terminal_count
   claim if succeeds {
     is_ordered(nodes, plan.teams.count()) and result < nodes.size
   }
 
-  // Each layer is freed as it's used up. But the allocator may not reuse small ones for the nodes,
-  // so they stay paid for until the end.
-  layer_bytes = layers.sum(layer => layer.paid_bytes())
   budget.spend(id_bytes)
   var endings: List<NodeId> = [complete], end_team = plan.teams.count()
-  while layers.pop() is some(layer) {
+  for position in reverse 0..layers.count() {
     invariant end_team <= plan.teams.count() and is_ordered(nodes, plan.teams.count())
 
-    position = layers.size
+    layer = layers.at(position)
     teams = TeamRange { first: plan.stages[position].first_team, end: end_team }
     later = endings.take()
 
@@ -103,7 +95,7 @@ fn reduce(
     end_team = teams.first
   }
 
-  budget.refund(layer_bytes)
+  budget.refund(layers.paid_bytes())
   endings[0]
 }
 

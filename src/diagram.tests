@@ -100,7 +100,7 @@ test "reducing pays for the nodes, and gets back what the layers cost" {
   plan = plan_for(class.file())
   var budget = ample_budget()
   layers = search.explore(plan, class.wishes.size, edit budget) else return
-  other_bytes = budget.used - layers.sum(layer => layer.paid_bytes())
+  other_bytes = budget.used - layers.paid_bytes()
   var nodes = List.filled(terminal_count, Node { team: 0, low: dead_end, high: dead_end })
   _ = reduce(plan, layers, edit nodes, edit budget)
 

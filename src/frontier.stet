@@ -15,7 +15,13 @@ const seat_bytes = 12
 // A pupil who is in some of a stage's teams.
 pub data Seat { pupil: PupilId, bit: u32, is_last_chance: Bool }
 
-pub data Frontier { width: Size, tally_mask: u64, seats_by_stage: List<List<Seat>> }
+pub type Frontier {
+  pub readonly width: Size,
+  pub readonly tally_mask: u64,
+  // Each stage's seats, end to end.
+  seats: List<Seat>,
+  seat_starts: List<Size>,
+}
 
 // Returns none if some pupil isn't in any allowed team.
 pub fn Frontier.of(plan: Plan, pupil_count: Size, edit budget: Budget) -> Frontier? {
@@ -27,26 +33,33 @@ pub fn Frontier.of(plan: Plan, pupil_count: Size, edit budget: Budget) -> Fronti
 
   if last_stages.any(stage => stage is none) { return none }
 
-  var seats_by_stage = List<List<Seat>>(), bits = Bits { count: u32(tally_bits) }
+  var seats = List<Seat>(), seat_starts: List<Size> = [0], bits = Bits { count: u32(tally_bits) }
   for position, stage in plan.stages {
     pupils = pupils_in(plan, stage, pupil_count)
     budget.spend(pupils.size * seat_bytes)
-    seats = pupils.map(pupil => {
-      Seat { pupil, bit: bits.assign(pupil), is_last_chance: last_stages[pupil] == position }
-    })
+    for pupil in pupils {
+      is_last_chance = last_stages[pupil] == position
+      seats.push(Seat { pupil, bit: bits.assign(pupil), is_last_chance })
+    }
 
-    for seat in seats {
+    for seat in seats[seat_starts[position]..] {
       if seat.is_last_chance { bits.unused.push(seat.bit) }
     }
 
-    seats_by_stage.push(seats)
+    seat_starts.push(seats.size)
   }
 
   Frontier {
     width: Int(bits.count).ceil_div(word_bits),
     tally_mask: (u64(1) << tally_bits) - 1,
-    seats_by_stage,
+    seats,
+    seat_starts,
   }
+}
+
+// Returns the seats of the stage at this position.
+pub fn Frontier.seats_in(self, position: Int) -> [Seat] {
+  @seats[@seat_starts[position]..@seat_starts[position + 1]]
 }
 
 fn pupils_in(plan: Plan, stage: Stage, pupil_count: Size) -> List<PupilId> {

@@ -21,7 +21,8 @@ test "a pupil has a bit to themselves until their last chance" {
   class = random_class(each(0..200))
   frontier = frontier_for(class.file(), class.wishes.size) else return
   var owners = Map<u32, PupilId>(), finished = Set<PupilId>()
-  for seats in frontier.seats_by_stage {
+  for position in 0..frontier.seat_starts.size - 1 {
+    seats = frontier.seats_in(position)
     for seat in seats {
       expect not has_bit([frontier.tally_mask], seat.bit) and not finished.has(seat.pupil)
       expect owners.get_or_insert(seat.bit, seat.pupil) == seat.pupil
@@ -37,5 +38,5 @@ test "a pupil has a bit to themselves until their last chance" {
 test "every seat is paid for" {
   var budget = ample_budget()
   frontier = Frontier.of(plan_for(one_project(6, "size 2")), 6, edit budget) else panic("it has 15")
-  expect budget.used == frontier.seats_by_stage.sum(seats => seats.size) * seat_bytes
+  expect budget.used == frontier.seats.size * seat_bytes
 }

@@ -4,9 +4,9 @@ import ./helpers { ample_budget, one_project, plan_for }
 fn first_sizes(pupil_count: Size, limits: Str) -> List<Size> {
   var budget = ample_budget()
   plan = plan_for(one_project(pupil_count, limits))
-  later = after_each(plan.stages, pupil_count, edit budget)
+  all = Headcounts.new(plan.stages, pupil_count, edit budget)
   first = plan.stages[0]
-  first.sizes.filter(size => size > 0 and later[0].can_follow(first, 0, pupil_count, size))
+  first.sizes.filter(size => size > 0 and all.after(0).can_follow(first, 0, pupil_count, size))
 }
 
 test first_sizes {
@@ -20,6 +20,6 @@ test first_sizes {
 
 test "every row is paid for" {
   var budget = ample_budget()
-  all = after_each(plan_for(one_project(9, "size 1-4 teams 3-6")).stages, 9, edit budget)
-  expect budget.used == all.sum(later => later.can_place.sum(row => row_bytes + row.size))
+  all = Headcounts.new(plan_for(one_project(9, "size 1-4 teams 3-6")).stages, 9, edit budget)
+  expect budget.used == all.can_place.size
 }

@@ -10,7 +10,7 @@ import ./class { Class, Limits, Project, ProjectId, PupilId, any_number }
 import ./order { Order }
 import ./team_list { TeamList }
 
-// This pays for a Stage, and for the headers of the lists that the search keeps for each one.
+// This pays for a Stage, its sizes, and where its part of each of the search's lists begins.
 const stage_bytes = 384
 
 pub data Stage {

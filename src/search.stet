@@ -1,9 +1,9 @@
 // Goes through the stages from first to last, and finds every state that some choices lead to.
 // Choices that lead to the same state have the same endings, so those are only searched once.
-import ./budget { Budget, spare_room }
+import ./budget { Budget }
 import ./choices { Choices }
 import ./frontier { Frontier, set_bit }
-import ./headcounts { Headcounts }
+import ./headcounts { Headcounts, StageHeadcounts }
 import ./key_table { KeyTable }
 import ./plan { Plan }
 
@@ -21,27 +21,38 @@ pub data Edge { choice: u32, target: u32 }
 // The states before one stage, and the edges that leave them. The first layer has one state, and so
 // does the end of the search. The paths from one to the other are the divisions. Other paths stop
 // short, at a state with no edges.
-pub type Layer { edges: List<Edge> = [], edge_ends: List<u32> = [] }
+pub type Layer { all_edges: [Edge], edge_starts: [u32] }
 
-pub fn Layer.state_count(self) -> Size { @edge_ends.size }
+pub fn Layer.state_count(self) -> Size { @edge_starts.size - 1 }
 
 // They're in rising order of choice.
 pub fn Layer.edges_from(self, state: Int) -> [Edge] {
-  @edges[if state == 0 { 0 } else { @edge_ends[state - 1] }..@edge_ends[state]]
+  @all_edges[@edge_starts[state]..@edge_starts[state + 1]]
 }
 
-// Returns how much the search paid for this layer.
-pub fn Layer.paid_bytes(self) -> Size {
-  @edges.size * edge_bytes + @edge_ends.size * offset_bytes + @spare_bytes()
+// A layer for each stage, laid end to end. Each list of starts also has where the last one ends.
+pub type Layers {
+  edges: List<Edge> = [],
+  edge_starts: List<u32> = [0],
+  state_starts: List<Size> = [0],
 }
 
-fn Layer.spare_bytes(self) -> Size {
-  spare_room(@edges.size * edge_bytes) + spare_room(@edge_ends.size * offset_bytes)
+pub fn Layers.count(self) -> Size { @state_starts.size - 1 }
+
+pub fn Layers.at(self, position: Int) -> Layer {
+  edge_starts = @edge_starts[@state_starts[position]..@state_starts[position + 1] + 1]
+  Layer { all_edges: @edges, edge_starts }
 }
 
-// Returns a layer for each stage, or none if the class has no division.
-pub fn explore(plan: Plan, pupil_count: Size, edit budget: Budget) -> List<Layer>? {
+// Returns how much the search paid for these.
+pub fn Layers.paid_bytes(self) -> Size {
+  @edges.size * edge_bytes + (@edge_starts.size - 1) * offset_bytes
+}
+
+// Returns none if the class has no division.
+pub fn explore(plan: Plan, pupil_count: Size, edit budget: Budget) -> Layers? {
   frontier = try Frontier.of(plan, pupil_count, edit budget)
+  headcounts = Headcounts.new(plan.stages, pupil_count, edit budget)
   budget.spend(frontier.width * word_bytes)
   var search = Search {
     states: List.filled(frontier.width, u64(0)),
@@ -49,9 +60,9 @@ pub fn explore(plan: Plan, pupil_count: Size, edit budget: Budget) -> List<Layer
     frontier,
   }
 
-  var layers = List<Layer>()
-  for position, later in headcounts.after_each(plan.stages, pupil_count, edit budget) {
-    layers.push(search.advance(plan, position, later, edit budget))
+  var layers = Layers {}
+  for position in 0..plan.stages.size {
+    search.advance(plan, position, headcounts.after(position), edit layers, edit budget)
     if search.states.is_empty() { return none }
   }
 
@@ -66,15 +77,17 @@ type Search {
   unfinished: Size,
 }
 
+// Adds the layer for the stage at this position.
 fn Search.advance(
   edit self,
   plan: Plan,
   position: Int,
-  later: Headcounts,
+  later: StageHeadcounts,
+  edit layers: Layers,
   edit budget: Budget,
-) -> Layer {
+) {
   stage = plan.stages[position]
-  seats = @frontier.seats_by_stage[position]
+  seats = @frontier.seats_in(position)
   width = @frontier.width
   var choices = Choices.new(plan.teams, stage, seats, width, edit budget)
 
@@ -85,7 +98,7 @@ fn Search.advance(
     if seat.is_last_chance { set_bit(edit dropped, seat.bit) }
   }
 
-  var layer = Layer {}, next_states = KeyTable.new(width, edit budget)
+  var next_states = KeyTable.new(width, edit budget)
   var found = List<u32>(), batch = List<u64>()
   for state in @states.chunks(width) {
     tally = state[0] & @frontier.tally_mask
@@ -99,24 +112,30 @@ fn Search.advance(
       }
 
       batch[batch.size - width] |= min(tally + u64(choice != 0), u64(stage.tally_cap))
-      layer.edges.push(Edge { choice, target: 0 })
-      if batch.size >= batch_words { layer.set_targets(edit batch, edit next_states, edit budget) }
+      layers.edges.push(Edge { choice, target: 0 })
+      if batch.size >= batch_words {
+        layers.set_targets(edit batch, edit next_states, edit budget)
+      }
     }
 
-    layer.edge_ends.push(u32(layer.edges.size))
+    layers.edge_starts.push(u32(layers.edges.size))
   }
 
-  layer.set_targets(edit batch, edit next_states, edit budget)
+  layers.set_targets(edit batch, edit next_states, edit budget)
+  layers.state_starts.push(layers.edge_starts.size - 1)
   choices.free(edit budget)
-  budget.spend(layer.spare_bytes())
   budget.refund(@states.take().size * word_bytes)
   @states = next_states.into_keys(edit budget)
   @unfinished -= seats.count(seat => seat.is_last_chance)
-  layer
 }
 
 // Empties the batch, which has the state that each of the newest edges leads to.
-fn Layer.set_targets(edit self, edit batch: List<u64>, edit states: KeyTable, edit budget: Budget) {
+fn Layers.set_targets(
+  edit self,
+  edit batch: List<u64>,
+  edit states: KeyTable,
+  edit budget: Budget,
+) {
   edit newest = @edges[@edges.size - batch.size / states.width..]
   states.add_all(batch, edit budget, (position, id) => { newest[position].target = id })
   batch.clear()

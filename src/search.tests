@@ -1,9 +1,9 @@
 import ./helpers { ample_budget, as_model, one_project, plan_for }
 import ./model { ModelDivision, random_class }
 
-fn paths(plan: Plan, layers: [Layer], position: Int, state: Int) -> List<ModelDivision> {
-  if position == layers.size { return [[]] }
-  layers[position].edges_from(state).flat_map(edge => {
+fn paths(plan: Plan, layers: Layers, position: Int, state: Int) -> List<ModelDivision> {
+  if position == layers.count() { return [[]] }
+  layers.at(position).edges_from(state).flat_map(edge => {
     endings = paths(plan, layers, position + 1, edge.target)
     if edge.choice == 0 { return endings }
     team = as_model(plan.teams.team(plan.stages[position].first_team + edge.choice - 1))
@@ -26,7 +26,7 @@ test "choices that place the same pupils lead to one state" {
   layers = explore(plan_for(one_project(6, "size 2")), 6, edit budget) else panic("it has 15")
 
   // For example, once the first three are placed, so are one or all of the other three: 4 states.
-  expect layers.map(layer => layer.state_count()) == [1, 5, 7, 4, 2]
+  expect List.filled_by(layers.count(), i => layers.at(i).state_count()) == [1, 5, 7, 4, 2]
 }
 
 test "the search pays for its layers, and gets back what it paid for its scratch tables" {
@@ -35,8 +35,8 @@ test "the search pays for its layers, and gets back what it paid for its scratch
   var budget = ample_budget(), setup = ample_budget()
   layers = explore(plan, pupil_count, edit budget) else return
   _ = Frontier.of(plan, pupil_count, edit setup)
-  _ = headcounts.after_each(plan.stages, pupil_count, edit setup)
+  _ = Headcounts.new(plan.stages, pupil_count, edit setup)
 
   // The word is the state that the search ends in.
-  expect budget.used == setup.used + layers.sum(layer => layer.paid_bytes()) + word_bytes
+  expect budget.used == setup.used + layers.paid_bytes() + word_bytes
 }
