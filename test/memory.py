@@ -1,8 +1,8 @@
 #!/usr/bin/env python3
 """Measures the built program's peak memory against --memory, on classes that each fill another of
 its tables. It also tries the lowest limit that each class fits in, where the least is to spare."""
-from peak import MIB, measure
-from tool import class_file
+from peak import MIB, measure, run_within, write
+from tool import check, class_file
 
 # These never fit, so the table that they're named for grows until it's refused.
 measure("teams", class_file(["size 10"], [[0]] * 60), 1024 * MIB, False)
@@ -16,3 +16,7 @@ measure("limbs", limbs, 512 * MIB, True)
 measure("choices", class_file(["size 10 teams 1"] * 2, [[0, 1]] * 20), 128 * MIB, True)
 measure("wishes", class_file(["size 1"] * 500, [range(500)] * 200), 128 * MIB, True)
 measure("blank-lines", class_file(["size 1"], [[0]]) + "\n" * 1_100_000, 64 * MIB, True)
+
+# A file that's given in place of the questions may be one long line.
+write("pair", class_file(["size 2"], [[0]] * 2))
+check(run_within("pair", 8 * MIB, script=b"x" * (16 * MIB)).returncode, 2)

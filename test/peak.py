@@ -21,12 +21,18 @@ def write(name, text):
         file.write(text)
 
 
-def fits(name, limit, questions=("count", "partners s0", "draw", "teams all")):
-    """Returns whether the class is accepted. Either way, the program has to stay in the limit."""
+def run_within(name, limit, questions=(), script=b""):
+    """Runs the program with the script as its input, and checks that it stays in the limit."""
     command = [os.environ["PROGRAM"], name, *questions, "--memory", f"{limit // KIB}K"]
-    run = subprocess.run([TIME, "--format=%M", *command], capture_output=True)
+    run = subprocess.run([TIME, "--format=%M", *command], input=script, capture_output=True)
     peak = int(run.stderr.split()[-1]) * KIB
     assert peak <= limit, f"{name}: {peak / MIB:.1f} MiB at a limit of {limit / MIB:.1f} MiB"
+    return run
+
+
+def fits(name, limit, questions=("count", "partners s0", "draw", "teams all")):
+    """Returns whether the class is accepted. Either way, the program has to stay in the limit."""
+    run = run_within(name, limit, questions)
     if run.returncode != 0:
         check((run.returncode, run.stdout), (TOO_COMPLEX, b""), name)
     return run.returncode == 0
