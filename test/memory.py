@@ -1,7 +1,7 @@
 #!/usr/bin/env python3
 """Measures the built program's peak memory against --memory, on classes that each fill another of
 its tables. It also tries the lowest limit that each class fits in, where the least is to spare."""
-from peak import MIB, measure, run_within, write
+from peak import KIB, MIB, measure, run_within, write
 from tool import check, class_file
 
 # These never fit, so the table that they're named for grows until it's refused.
@@ -20,3 +20,22 @@ measure("blank-lines", class_file(["size 1"], [[0]]) + "\n" * 1_100_000, 64 * MI
 # A file that's given in place of the questions may be one long line.
 write("pair", class_file(["size 2"], [[0]] * 2))
 check(run_within("pair", 8 * MIB, script=b"x" * (16 * MIB)).returncode, 2)
+
+# Whatever a line has, and however long it is, it's answered or refused within the limit.
+for limit, padding in [(4 * MIB, 0), (4 * MIB, 60 * KIB), (40 * MIB, MIB)]:
+    write("padded", class_file(["size 2"], [[0]] * 2) + "\n" * padding)
+    for start, filler, exit_code in [
+        (b"count #", b" a", 0),
+        (b"count", b"\r", 0),
+        (b"partners", b" a", 1),
+        (b"partners ", b"\xff", 1),
+        (b"partners ", b"\x01", 1),
+        (b"partners ", "\u0390".encode(), 1),
+        (b"show ", b"9", 1),
+    ]:
+        # A question may be 16 KiB longer than the class file.
+        longest = padding + 16 * KIB
+        for size in [100, longest // 2, longest - 100, longest + 100, 8 * longest, 8 * MIB]:
+            script = start + filler * (size // len(filler)) + b"\n"
+            run = run_within("padded", limit, script=script)
+            check(run.returncode, exit_code if size < longest else 2, f"{start} {filler} {size}")
