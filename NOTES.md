@@ -19,6 +19,8 @@
 ## Other rules
 - The memory limit covers the whole process. The program counts as 2 MiB, and each byte of the class
   file as 32, so a limit of 2M or less refuses every class.
+- A line of standard input may be 16 KiB longer than the class file. A longer one ends the run, with
+  exit code 2.
 - Any of Unicode's line breaks ends a line and its comment, in the class file and among the
   questions. An argument that has several lines is several questions.
 - The same pupils on another project are another team. The teams of one project have no order.

@@ -104,7 +104,7 @@ tests show that it holds the right divisions.
 - That the other tables are paid for, that paying comes before allocating, and that the whole
   process stays within `--memory`. test/memory.py measures that at limits from 4M to 1G. It relies
   on margins for the allocator that were measured on Linux. The program needs about 1 MiB just to
-  refuse a class, and the text of a question isn't counted.
+  refuse a class, and questions that are given as arguments aren't counted.
 
 ## How it works
 

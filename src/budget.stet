@@ -21,6 +21,10 @@ pub fn largest_file(limit: MemoryLimit) -> Size {
   max(limit - program_bytes, 0) / bytes_per_file_byte
 }
 
+// A question can name every pupil, so it may be as long as the class file, and a little longer. It
+// needs the same kind of room as reading the file did, which is free again by then.
+pub fn longest_question(file_size: Size) -> Size { file_size + (16 << 10) }
+
 // Returns how much of the limit is left once the program has read a class file.
 pub fn left_after_reading(limit: MemoryLimit, file_size: Size) -> MemoryLimit {
   require file_size <= largest_file(limit)

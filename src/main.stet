@@ -6,7 +6,7 @@ import io
 import printf
 import settings
 import system
-import ./budget { MemoryLimit, largest_file, left_after_reading }
+import ./budget { MemoryLimit, largest_file, left_after_reading, longest_question }
 import ./class_file
 import ./dice { Dice }
 import ./divisions { Divisions }
@@ -64,7 +64,9 @@ fn main() -> u8 {
 
   var session = Session.new(divisions, Dice.new(options.seed))
   if options.questions.is_empty() {
-    return answer_stdin(edit session) catch e { report(exit_bad_input, "{e}") }
+    return answer_stdin(edit session, longest_question(text.size)) catch e {
+      report(exit_bad_input, "{e}")
+    }
   }
 
   for question in options.questions {
@@ -76,14 +78,14 @@ fn main() -> u8 {
 
 // Someone at a terminal can try a refused question again. A script is stopped, since its later
 // questions may depend on that one.
-fn answer_stdin(edit session: Session) -> u8 {
+fn answer_stdin(edit session: Session, max_line_bytes: Size) -> u8 {
   is_interactive = Terminal.is_terminal(:input)
   var input = io.stdin()
   if is_interactive {
     io.print_error("Ready. Type help for the questions, or Ctrl-D to leave.")
   }
 
-  while input.read_line() is some(line) {
+  while input.read_line(max_line_bytes) is some(line) {
     if not answer(edit session, line.utf8_lossy()) and not is_interactive {
       return exit_bad_question
     }

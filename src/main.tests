@@ -92,6 +92,19 @@ test "the program and the class file count toward the memory limit" with scenari
   })
 }
 
+test "a question may name a whole school, but a far longer line ends the run" with scenarios {
+  with_tool(() => {
+    names = List.filled_by(200, id => "{"n".repeat(200)}{id}")
+    write_file(
+      "school",
+      "project Art size 200\n" + names.map(name => "pupil {name} wants Art\n").join(""),
+    )
+    expect run_command("school", input: "fix Art {names.join(" ")}") == printed(["1 division"])
+    expect run_command("four", input: "x".repeat(20_000))
+      == refused(2, "\"standard input\": line 1 is too long")
+  })
+}
+
 test "a class file that's missing or wrong is refused" with scenarios {
   with_tool(() => {
     expect run_command("x") == refused(2, "\"x\": no such file or folder")
