@@ -28,3 +28,11 @@ test "a team that the pairs rule out isn't tried in a billion ways" {
   for id in 0..30 { file.add("apart s{id} s{id + 30}\n") }
   expect plan_for(file).teams.count() == 0
 }
+
+// Each four in a row can give a team two pupils. The middle two of each row are listed last.
+test "nor is one that rows of pairs rule out" {
+  var file = one_project(80, "size 41")
+  for id in 0..40 { file.add("apart s{id} s{id + 40}\n") }
+  for id in 40..80 by 2 { file.add("apart s{id} s{id + 1}\n") }
+  expect plan_for(file).teams.count() == 0
+}
