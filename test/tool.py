@@ -12,13 +12,13 @@ def class_file(projects, wishes, apart=()):
     return "\n".join(lines) + "\n"
 
 
-def ask(text, *arguments):
+def ask(text, *arguments, seconds=None):
     """Returns the exit code and the lines that were printed."""
     with open("class", "w") as file:
         file.write(text)
 
     command = [os.environ["PROGRAM"], "class", *arguments]
-    run = subprocess.run(command, capture_output=True, text=True)
+    run = subprocess.run(command, capture_output=True, text=True, timeout=seconds)
     return run.returncode, run.stdout.splitlines()
 
 
