@@ -111,7 +111,7 @@ tests show that it holds the right divisions.
 | In src/ | Job |
 |-|-|
 | class, class_file, rules | The class, its file, and what makes a division allowed |
-| order, team_list, plan | List the allowed teams, in stages that each give a division at most one |
+| order, candidates, team_list, plan | List the allowed teams, in stages that each give a division at most one |
 | frontier, headcounts, choices, search | Find the states between the stages, and merge equal ones |
 | diagram, counts | Reduce those to the diagram, and count the endings below each node |
 | divisions, dice | Number, filter and draw the divisions |

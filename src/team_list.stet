@@ -1,5 +1,6 @@
 // Lists the allowed teams. There can be millions, so their members are packed into one list.
 import ./budget { Budget }
+import ./candidates { Candidates }
 import ./class { Class, ProjectId, PupilId }
 import ./rules { Team }
 
@@ -80,54 +81,24 @@ pub fn TeamList.add_led_by(
   if size.least == 1 { @add(project, members, edit budget) }
   if size.most == 1 or 1 + others.size < size.least { return }
 
-  candidates = others.filter(other => not class.pupils[leader].apart_from.has(other))
-  feuds = Feuds.among(class, candidates)
-
-  // This is a depth-first search. For each member but the leader, resume_at has the position in
-  // candidates to go on from once that member has been dropped.
-  var resume_at = List<Int>(), next = 0
+  // This is a depth-first search. `joined` has the position of each member but the leader.
+  var candidates = Candidates.new(class, leader, others), joined = List<Int>(), next = 0
   loop {
-    // One more could join from each feud that has an untried candidate and no member.
-    most_joiners = feuds.count_from[next] - resume_at.count(after => feuds.ends[after - 1] > next)
-    if most_joiners == 0 or members.size == size.most or members.size + most_joiners < size.least {
-      next = resume_at.pop() else return
+    while next < candidates.pupils.size and not candidates.can_join(next) { next += 1 }
+    wanted = max(size.least - members.size, 1)
+    if members.size < size.most and candidates.could_supply(next, wanted) {
+      candidates.join(next)
+      joined.push(next)
+      members.push(candidates.pupils[next])
+      if members.size >= size.least { @add(project, members, edit budget) }
+    } else {
+      next = joined.pop() else return
+      candidates.leave(next)
       members.pop()
-      continue
     }
 
-    candidate = candidates[next]
     next += 1
-    if class.pupils[candidate].apart_from.any(other => members.has(other)) { continue }
-    members.push(candidate)
-    resume_at.push(next)
-    if members.size >= size.least { @add(project, members, edit budget) }
   }
-}
-
-// Splits some pupils into feuds, which are groups in which every pair must be kept apart. Most are
-// just one pupil. A team has at most one member from each, which shows early that it can't be
-// filled.
-type Feuds {
-  // For each position, the one after its feud's last pupil.
-  ends: List<Int>,
-  // How many feuds have a pupil at this position or later.
-  count_from: List<Int>,
-}
-
-fn Feuds.among(class: Class, pupils: [PupilId]) -> Feuds {
-  var ends = List.filled(pupils.size, 0), count_from = List.filled(pupils.size + 1, 0)
-  var groups = List<List<Int>>()
-  for position, pupil in reverse pupils {
-    apart_from = class.pupils[pupil].apart_from
-    joined =
-      groups.find_where(group => group.all(other => apart_from.has(pupils[other]))) else groups.size
-    groups.grow_to(joined + 1, [])
-    groups[joined].push(position)
-    ends[position] = groups[joined][0] + 1
-    count_from[position] = groups.size
-  }
-
-  Feuds { ends, count_from }
 }
 
 fn TeamList.add(edit self, project: ProjectId, members: [PupilId], edit budget: Budget) {
