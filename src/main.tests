@@ -141,6 +141,14 @@ test "a draw is the division that has its number, and a seed repeats it" with sc
   })
 }
 
+test "without a seed, each run draws afresh" with scenarios {
+  with_tool(() => {
+    draws = "draw\n".repeat(40)
+    first = run_command("four", input: draws)
+    expect first.exit_code == 0 and run_command("four", input: draws).stdout != first.stdout
+  })
+}
+
 test "a class with no divisions has a count, but nothing to draw" with scenarios {
   with_tool(() => {
     write_file("odd", one_project(5, "size 2"))
