@@ -4,6 +4,15 @@
 - **How many teams may a project have?** SPEC.md limits only their size. So a project may have any
   number of teams, or none, unless the class file gives it a limit such as `teams 1`.
 - **What is the memory limit?** SPEC.md gives no figure. It's 1 GiB unless `--memory` sets another.
+- **Should there be a time limit too?** There's none. With 100 or more pupils, teams of 40 or more
+  and a few pairs to keep apart for each pupil, listing the teams can take a long time in little
+  memory. A limit would also refuse classes that would have been counted in the end.
+- **Does a project with `teams 0` have any allowed teams?** It does for now: `teams all` lists them,
+  and they count toward the memory limit. So closing a project that way doesn't help a class that's
+  too complex. Leaving them out would.
+- **Should the command line count toward the memory limit?** It doesn't, since it's in memory before
+  `--memory` has been read. Each argument takes about 400 bytes, so give a long script of questions
+  on standard input.
 
 ## Rules that must always hold
 1. Every division places each pupil exactly once.
@@ -14,11 +23,12 @@
 5. Fixing a team leaves exactly the divisions that have it, and two pupils are shown as partners
    only if, and whenever, one of those divisions puts them together.
 6. A class that's too complex for the memory limit is refused, and no partial count is given.
-   Whether it's refused or not, the process stays within any limit that it can start in.
+   Whether it's refused or not, the process stays within any limit that it can start in, apart from
+   what its arguments take.
 
 ## Other rules
-- The memory limit covers the whole process. The program counts as 2 MiB, and each byte of the class
-  file as 32, so a limit of 2M or less refuses every class.
+- Toward the memory limit, the program counts as 2 MiB, and each byte of the class file as 32, so a
+  limit of 2M or less refuses every class.
 - A line of standard input may be 16 KiB longer than the class file. A longer one ends the run, with
   exit code 2.
 - Any of Unicode's line breaks ends a line and its comment, in the class file and among the

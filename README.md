@@ -50,20 +50,22 @@ standard input, one to a line, so you can keep asking without building the diagr
 | `unfix PUPIL` | Releases the fixed team that this pupil is in |
 | `help` | This list |
 
-The exit code is 1 for a question that's refused, 2 for a bad class file or option, and 3 for a class
-that's too complex.
+The exit code is 1 for a question that's refused, 2 for a bad class file or option or for input that
+can't be read, and 3 for a class that's too complex.
 
 ## How large a class fits
 
 A class that needs more than 1 GiB is refused before any question is answered. `--memory 4G` sets
 another limit, up to 32G. What matters is how much freedom the pupils have, more than their number.
+Every allowed team is listed first, so a project that takes any 10 to 30 of 30 pupils is too complex,
+however few divisions there are.
 
 | Class | Divisions | Time | Memory |
 |-|-:|-:|-:|
 | 30 pupils with 2 wishes among 8 projects, in teams of 3-4 | 5 × 10⁹ | 0.05 s | 18 MiB |
 | The same with 3 wishes, and one team to a project | 2 × 10⁹ | 0.3 s | 129 MiB |
-| The same with the wishes spread evenly, and nobody kept apart | 4 × 10¹¹ | 10 s | 3.8 GiB |
-| 24 pupils in any teams of 3 | 9 × 10¹² | 0.6 s | 300 MiB |
+| The same with the wishes spread evenly, and nobody kept apart | 4 × 10¹¹ | 10 s | 3.9 GiB |
+| 24 pupils in any teams of 3 | 9 × 10¹² | 0.6 s | 320 MiB |
 | 24 pupils in any teams of 4 | 5 × 10¹² | 2.6 s | 1.7 GiB |
 
 ## What's proved, checked and tested
@@ -97,14 +99,16 @@ tests show that it holds the right divisions.
 - That the diagram has every allowed division and no other, and the two provisos above. It's
   compared in full with a model on classes of up to 7 pupils, and every path is checked on classes
   of up to 13. Counts, teams and partners are compared with a plain search on classes of up to 120
-  (test/reference.py), and counts with formulas on up to 1,000 (test/large.py).
+  (test/reference.py), and counts with formulas on up to 1,000 (test/large.py). Large teams with
+  many pairs to keep apart are counted another way on classes of up to 80 (test/tight.py).
 - That a class which fits is accepted, and that each question comes to an answer.
 - Reading the class file, finding the names in a question, and printing the answers.
-- That the random bytes are even, by statistics.
-- That the other tables are paid for, that paying comes before allocating, and that the whole
-  process stays within `--memory`. test/memory.py measures that at limits from 4M to 1G. It relies
-  on margins for the allocator that were measured on Linux. The program needs about 1 MiB just to
-  refuse a class, and questions that are given as arguments aren't counted.
+- That the random bytes are even, by statistics, and that they differ between runs with no `--seed`.
+- That the whole process stays within `--memory`. That covers paying for the other tables, paying
+  before allocating, and whether the prices match what's really used. test/memory.py,
+  test/memory_stages.py and slow/memory_random.py measure it at limits up to 1G. It relies on a
+  margin for the allocator that was measured on Linux. The program needs about 1 MiB just to refuse
+  a class, and questions that are given as arguments aren't counted.
 
 ## How it works
 
