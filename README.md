@@ -57,8 +57,8 @@ can't be read, and 3 for a class that's too complex.
 
 A class that needs more than 1 GiB is refused before any question is answered. `--memory 4G` sets
 another limit, up to 32G. What matters is how much freedom the pupils have, more than their number.
-Every allowed team is listed first, so a project that takes any 10 to 30 of 30 pupils is too complex,
-however few divisions there are.
+Every allowed team is listed first, so a project that takes any 10 to 30 of 30 pupils is too
+complex, however few divisions there are.
 
 | Class | Divisions | Time | Memory |
 |-|-:|-:|-:|

@@ -32,21 +32,32 @@ SyntaxError is Shown {
 }
 
 pub fn parse(text: Str) -> Class {
-  var parsed = Class.new()
-  normalized = text.trim_prefix("\u{feff}").replace("\r\n", "\n")
-  for index, line in lines(normalized) {
-    add_line(edit parsed, line) catch e { fail ParseError.bad_line(index + 1, "{e}") }
+  var parsed = Class.new(), line_number = 0
+  for line in lines(text.trim_prefix("\u{feff}")) {
+    line_number += 1
+    add_line(edit parsed, line) catch e { fail ParseError.bad_line(line_number, "{e}") }
   }
 
   if parsed.pupils.is_empty() { fail ParseError.no_pupils }
   parsed
 }
 
-// Splits at everything that an editor may show as a new line, so that a comment can't hide what
-// follows it. A CR LF gives an extra, empty line.
-pub fn lines(text: Str) -> List<Str> {
-  unicode.split_where(text, c => c is '\n'..='\r' | '\u{85}' | '\u{2028}' | '\u{2029}')
+// A line ends at everything that an editor may show as a new line, so that a comment can't hide
+// what follows it. They come one at a time, since a list would take 16 bytes for each empty line.
+pub type Lines { rest: Str }
+
+pub fn lines(text: Str) -> Lines { Lines { rest: text } }
+
+pub Lines is Iterator {
+  fn next(edit self) -> Str? {
+    if @rest.is_empty() { return none }
+    (line, after) = unicode.split_prefix_where(@rest, c => not is_line_break(c))
+    @rest = after[unicode.first_graphemes(after, 1).size..]  // CR LF is one grapheme.
+    line
+  }
 }
+
+fn is_line_break(c: Char) -> Bool { c is '\n'..='\r' | '\u{85}' | '\u{2028}' | '\u{2029}' }
 
 // Returns a line's words, up to the first that begins a comment. So a project may be called C#.
 pub fn words(line: Str) -> List<Str> {
