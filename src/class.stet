@@ -27,11 +27,18 @@ pub type NameError = unknown_project(Text) | unknown_pupil(Text) | repeated(Text
 NameError is Shown {
   fn text(self) -> Text {
     match self {
-      :unknown_project(name) => "no project called {name} has been listed"
-      :unknown_pupil(name) => "no pupil called {name} has been listed"
-      :repeated(name) => "{name} is named twice"
+      :unknown_project(name) => "no project called {excerpt(name)} has been listed"
+      :unknown_pupil(name) => "no pupil called {excerpt(name)} has been listed"
+      :repeated(name) => "{excerpt(name)} is named twice"
     }
   }
+}
+
+const excerpt_bytes = 200
+
+// Shortens input that's quoted in a message, since printing one takes several copies of it.
+pub fn excerpt(input: Str) -> Text {
+  if input.size > excerpt_bytes { "{input.first_bytes(excerpt_bytes)}..." } else { input }
 }
 
 pub fn Class.new() -> Class { Class {} }

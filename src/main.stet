@@ -7,6 +7,7 @@ import printf
 import settings
 import system
 import ./budget { MemoryLimit, largest_file, left_after_reading, longest_question }
+import ./class { excerpt }
 import ./class_file
 import ./dice { Dice }
 import ./divisions { Divisions }
@@ -98,7 +99,7 @@ fn answer_stdin(edit session: Session, max_line_bytes: Size) -> u8 {
 fn answer(edit session: Session, text: Str) -> Bool {
   for question in class_file.lines(text) {
     session.answer(question) catch e {
-      _ = report(exit_bad_question, "{question}: {e}")
+      _ = report(exit_bad_question, "{excerpt(question)}: {e}")
       return false
     }
   }

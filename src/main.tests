@@ -105,6 +105,15 @@ test "a question may name a whole school, but a far longer line ends the run" wi
   })
 }
 
+test "a refusal quotes just the start of a long question or name" with scenarios {
+  with_tool(() => {
+    expect run_command("four", input: "unfix {"x".repeat(5000)}") == refused(
+      1,
+      "unfix {"x".repeat(194)}...: no pupil called {"x".repeat(200)}... has been listed",
+    )
+  })
+}
+
 test "a class file that's missing or wrong is refused" with scenarios {
   with_tool(() => {
     expect run_command("x") == refused(2, "\"x\": no such file or folder")
