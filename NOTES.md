@@ -1,18 +1,9 @@
 # Notes
 
 ## Open questions
-- **How many teams may a project have?** SPEC.md limits only their size. So a project may have any
-  number of teams, or none, unless the class file gives it a limit such as `teams 1`.
-- **What is the memory limit?** SPEC.md gives no figure. It's 1 GiB unless `--memory` sets another.
-- **Should there be a time limit too?** There's none. With 100 or more pupils, teams of 40 or more
-  and a few pairs to keep apart for each pupil, listing the teams can take a long time in little
-  memory. A limit would also refuse classes that would have been counted in the end.
 - **Does a project with `teams 0` have any allowed teams?** It does for now: `teams all` lists them,
   and they count toward the memory limit. So closing a project that way doesn't help a class that's
   too complex. Leaving them out would.
-- **Should the command line count toward the memory limit?** It doesn't, since it's in memory before
-  `--memory` has been read. Each argument takes about 400 bytes, so give a long script of questions
-  on standard input.
 
 ## Rules that must always hold
 1. Every division places each pupil exactly once.
@@ -27,6 +18,11 @@
    what its arguments take.
 
 ## Other rules
+- A project may have any number of teams, or none, unless its line limits them.
+- The memory limit is 1 GiB by default, and at most 32G.
+- Arguments don't count toward the memory limit. Each takes about 400 bytes, so give a long script
+  of questions on standard input.
+- There's no time limit. README.md says which classes can run for long.
 - Toward the memory limit, the program counts as 2 MiB, and each byte of the class file as 32, so a
   limit of 2M or less refuses every class.
 - A line of standard input may be 16 KiB longer than the class file. A longer one ends the run, with

@@ -68,6 +68,12 @@ complex, however few divisions there are.
 | 24 pupils in any teams of 3 | 9 × 10¹² | 0.6 s | 320 MiB |
 | 24 pupils in any teams of 4 | 5 × 10¹² | 2.6 s | 1.7 GiB |
 
+There's no time limit. Most classes take a few seconds for each GiB that they use, but two kinds can
+run for minutes or longer in little memory:
+- A class of 100 or more, in teams of 40 or more, with a few pairs to keep apart for each pupil.
+  Listing its teams means trying a great many near misses.
+- A class with tens of thousands of projects. 20,000 took a second, and 100,000 half a minute.
+
 ## What's proved, checked and tested
 
 The proofs start from the finished diagram. They show that the answers are true to it, and the
