@@ -218,3 +218,13 @@ test "partners and teams go by whole divisions" with scenarios {
     expect run_command("odd 'partners s0' teams") == printed(["s0: (nobody)", "0 teams"])
   })
 }
+
+test "a total of teams is in plain digits, as a count is" with scenarios {
+  with_tool(() => {
+    write_file("fourteen", one_project(14, "size 4"))
+    expect run_command("fourteen 'teams all'").stdout.lines().last() == "1001 teams"
+    write_file("sixteen", one_project(16, "size 4"))
+    expect run_command("sixteen teams count").stdout.lines().last_items(2)
+      == ["1820 teams", "2627625 divisions"]
+  })
+}
