@@ -91,8 +91,8 @@ def limits(project):
     return f"size {sizes[0]}-{sizes[-1]}" + (f" teams {counts[0]}-{counts[-1]}" if counts else "")
 
 
-def plural(digits, noun):
-    return f"{digits} {noun}{'' if digits == '1' else 's'}"
+def plural(number, noun):
+    return f"{number} {noun}{'' if number == 1 else 's'}"
 
 
 def compare(group, rng):
@@ -115,7 +115,7 @@ def compare(group, rng):
     def team_lines(teams):
         ordered = sorted(teams, key=lambda team: (team[0], places(team[1])))
         lines = [f"P{p}: {names(members)}" for p, members in ordered]
-        return lines + [plural(f"{len(teams):,}", "team")]
+        return lines + [plural(len(teams), "team")]
 
     questions, expected = ["teams all", "count"], team_lines(allowed_teams(group))
     fixed, totals = [], []
@@ -123,7 +123,7 @@ def compare(group, rng):
         total, teams = solve(group, fixed)
         totals.append(total)
         questions += ["teams", "partners"]
-        expected += [plural(str(total), "division"), *team_lines(teams)]
+        expected += [plural(total, "division"), *team_lines(teams)]
         for s in listed:
             partners = set().union(*(members for _, members in teams if s in members)) - {s}
             expected.append(f"{names([s])}: {names(partners) or '(nobody)'}")
