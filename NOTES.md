@@ -27,6 +27,7 @@
   limit of 2M or less refuses every class.
 - A line of standard input may be 16 KiB longer than the class file. A longer one ends the run, with
   exit code 2.
+- Totals of divisions and of teams are in plain digits, with no commas.
 - A message quotes only the first 200 bytes of a question, or of a name that's wrong.
 - Any of Unicode's line breaks ends a line and its comment, in the class file and among the
   questions. An argument that has several lines is several questions.

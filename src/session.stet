@@ -87,7 +87,7 @@ fn Session.print_teams(self, only_possible: Bool) {
     count += 1
   })
 
-  Console.print(count.with_noun("team", "teams"))
+  Console.print(if count == 1 { "1 team" } else { "{count} teams" })
 }
 
 fn Session.nonzero_count(self) -> Nat {
