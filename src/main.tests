@@ -228,3 +228,58 @@ test "a total of teams is in plain digits, as a count is" with scenarios {
       == ["1820 teams", "2627625 divisions"]
   })
 }
+
+// The play would have over 90 million teams.
+test "a closed project doesn't make a simple class too complex" with scenarios {
+  with_tool(() => {
+    others = ["Art", "Bots", "Maps"]
+    var file = "project Play size 10-15 teams 0\n"
+    for name in others { file.add("project {name} size 3\n") }
+    for id in 0..27 { file.add("pupil s{id} wants Play {others[id % 3]}\n") }
+    write_file("class", file)
+    expect run_command("class count 'partners s0' --memory 16M")
+      == printed(["21952000 divisions", "s0: s3 s6 s9 s12 s15 s18 s21 s24"])
+  })
+}
+
+const no_play = """
+  project Play size 2 teams 0-0
+  project Art size 1-2 teams 0-1
+  project Maps size 1
+  pupil Ann wants Play Art
+  pupil Bo wants Play Art Maps
+  """
+
+test "a closed project has no teams, but one that may have none does" with scenarios {
+  with_tool(() => {
+    write_file("class", no_play)
+    expect run_command("class 'teams all' count")
+      == printed(["Art: Ann", "Art: Ann Bo", "Art: Bo", "Maps: Bo", "4 teams", "2 divisions"])
+  })
+}
+
+test "a fix on a closed project says so, whatever else is wrong with the team" with scenarios {
+  with_tool(() => {
+    write_file("class", no_play + "\npupil Cy wants Maps\napart Bo Cy")
+    for team in ["Ann Bo", "Ann", "Ann Cy", "Bo Cy"] {
+      refusal = refused(1, "fix Play {team}: the project is closed")
+      expect run_command("class count 'fix Play {team}' count")
+        == CommandResult { ..refusal, stdout: "2 divisions\n" }
+      expect run_command("class 'fix Art Ann' 'fix Play {team}'").stderr == refusal.stderr
+    }
+  })
+}
+
+test "a pupil who wants only closed projects leaves no divisions" with scenarios {
+  with_tool(() => {
+    play = "project Play size 1-2 teams 0\n"
+    write_file(
+      "class",
+      play + "project Art size 1-2\npupil Ann wants Play\npupil Bo wants Play Art",
+    )
+    expect run_command("class count 'teams all' partners")
+      == printed(["0 divisions", "Art: Bo", "1 team", "Ann: (nobody)", "Bo: (nobody)"])
+    write_file("alone", play + "pupil Ann wants Play")
+    expect run_command("alone count 'teams all'") == printed(["0 divisions", "0 teams"])
+  })
+}
