@@ -2,7 +2,7 @@ import random
 import ./budget { TooComplex, max_limit }
 import ./class_file
 import ./helpers { ample_budget, as_model, two_ways_each }
-import ./model { ModelDivision, ModelTeam, random_class }
+import ./model { ModelClass, ModelDivision, ModelTeam, random_class }
 
 fn divisions_of(file: Str) -> Divisions { Divisions.new(class_file.parse(file), max_limit) }
 
@@ -108,4 +108,51 @@ test "fixing a team halves a count of several limbs, and unfixing restores it" {
   expect divisions.count() == Nat.from_u64(2).pow(127)
   divisions.unfix(70)
   expect divisions.count() == Nat.from_u64(2).pow(128)
+}
+
+// Returns the class's file, with a few closed projects among its own, and random wishes for them.
+fn with_closed_projects(class: ModelClass, seed: Int) -> Text {
+  var rng = random.new(seed), lines = class.file().lines().map(line => "{line}")
+  for id in 0..1 + rng.below(3) {
+    for edit line in lines {
+      if line.starts_with("pupil") and rng.chance(0.6) { line.add(" Closed{id}") }
+    }
+
+    least = 1 + rng.below(3)
+    limits = "size {least}-{least + rng.below(9)} teams {["0", "0-0"][rng.below(2)]}"
+    lines.insert(rng.below(class.projects.size + 1), "project Closed{id} {limits}")
+  }
+
+  lines.join("\n")
+}
+
+fn Divisions.named_teams(self, only_possible: Bool) -> List<(Text, List<Int>)> {
+  @teams(only_possible).map(((project, members)) => (@class.projects[project].name, members))
+}
+
+// Returns the lowest limit that the class fits in, which leaves out the bytes of its file.
+fn least_limit(class: Class) -> MemoryLimit {
+  var low: MemoryLimit = 0, high: MemoryLimit = 16 << 20
+  while high - low > 1 {
+    middle = (low + high) / 2
+    _ = Divisions.new(class, middle) catch _ {
+      low = middle
+      continue
+    }
+
+    high = middle
+  }
+
+  high
+}
+
+test "closing a project is the same as striking it from the file, and needs no more memory" {
+  seed = each(0..100)
+  class = random_class(seed, most_pupils: 10)
+  (struck, closed) = (divisions_of(class.file()), divisions_of(with_closed_projects(class, seed)))
+  expect least_limit(closed.class) == least_limit(struck.class)
+  expect closed.count() == struck.count() and closed.partners() == struck.partners()
+  for only_possible in [false, true] {
+    expect closed.named_teams(only_possible) == struck.named_teams(only_possible)
+  }
 }

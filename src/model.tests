@@ -105,7 +105,8 @@ fn ModelClass.seat(self, pupil: Int, edit teams: List<ModelTeam>, edit found: Li
 
 fn ModelClass.allows(self, team: ModelTeam) -> Bool {
   (project, members) = team
-  @projects[project].least_size <= members.size <= @projects[project].most_size
+  @projects[project].team_count != (0, 0)
+    and @projects[project].least_size <= members.size <= @projects[project].most_size
     and members.all(member => @wishes[member].has(project))
     and not @apart.any(((first, second)) => members.has(first) and members.has(second))
 }

@@ -60,6 +60,7 @@ fn is_within(number: Int, limits: Limits) -> Bool { limits.least <= number <= li
 
 pub spec fn is_allowed(class: Class, team: Team) -> Bool {
   class.projects.get(team.project) is some(project)
+    and project.team_count.most > 0
     and project.team_size.least <= team.members.size <= project.team_size.most
     and every member in team.members {
       class.pupils.get(member) is some(pupil)

@@ -19,6 +19,7 @@ def allowed_teams(group):
     return [
         (p, frozenset(members))
         for p, project in enumerate(group.projects)
+        if project.team_counts != range(1)
         for size in project.sizes
         for members in combinations([s for s, ps in enumerate(group.wishes) if p in ps], size)
         if not any(one in members and other in members for one, other in group.apart)
