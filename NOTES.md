@@ -1,9 +1,7 @@
 # Notes
 
 ## Open questions
-- **Does a project with `teams 0` have any allowed teams?** It does for now: `teams all` lists them,
-  and they count toward the memory limit. So closing a project that way doesn't help a class that's
-  too complex. Leaving them out would.
+None.
 
 ## Rules that must always hold
 1. Every division places each pupil exactly once.
@@ -16,9 +14,17 @@
 6. A class that's too complex for the memory limit is refused, and no partial count is given.
    Whether it's refused or not, the process stays within any limit that it can start in, apart from
    what its arguments take.
+7. Closing a project gives the same counts, teams and partners as striking it and every wish for it
+   from the file, so long as each pupil has a wish left.
 
 ## Other rules
 - A project may have any number of teams, or none, unless its line limits them.
+- A project whose limit is `teams 0` or `teams 0-0` is closed, and has no allowed teams. One with
+  `teams 0-1` isn't. Beyond their bytes in the class file, neither a closed project nor the wishes
+  for it make a class more complex.
+- A `fix` on a closed project is refused with a message that says so, unless a pupil's name in it is
+  unknown or repeated, which is reported first.
+- A pupil who wants only closed projects leaves the class with 0 divisions. That isn't an error.
 - The memory limit is 1 GiB by default, and at most 32G.
 - Arguments don't count toward the memory limit. Each takes about 400 bytes, so give a long script
   of questions on standard input.
@@ -39,4 +45,4 @@
 - Fixed teams last for one run. Nothing is saved.
 - A division keeps its number as long as the class file and the fixed teams are the same.
 - A class that can't be divided has 0 divisions, which isn't an error, but `show` and `draw` are
-  refused. A class file with no pupils, or with a pupil who wants no project, is an error.
+  refused. A class file with no pupils, or with a pupil whose line names no project, is an error.

@@ -25,7 +25,8 @@ Division 6 of 46
 ```
 project Robots size 2-3 teams 1   # Exactly one team, of two or three pupils
 project Garden size 1-2           # Any number of teams, or none
-pupil Ann wants Robots Garden
+project Play size 10-15 teams 0   # Closed: it has no teams, and wishes for it are ignored
+pupil Ann wants Robots Garden Play
 pupil Bo wants Robots Garden
 pupil Cy wants Robots
 apart Ann Bo                      # Never in the same team

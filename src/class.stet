@@ -13,6 +13,10 @@ pub const any_number = Limits { least: 0, most: Size.max_items() }
 pub data Project { name: Text, team_size: Limits, team_count: Limits = any_number }
   where team_size.least >= 1
 
+// A closed project has no allowed teams.
+pub fn Project.is_closed(self) -> Bool { @team_count.most == 0 }
+
+// `projects` leaves out any wish for a closed project, so that it costs nothing later.
 pub data Pupil { name: Text, projects: List<ProjectId>, apart_from: List<PupilId> = [] }
 
 pub type Class {
@@ -53,7 +57,8 @@ pub fn Class.add_project(edit self, take project: Project) {
 pub fn Class.add_pupil(edit self, name: Str, project_names: [Str]) {
   key = unicode.name_key(name)
   if @pupil_ids.has(key) { fail NameError.repeated(name) }
-  projects = find_distinct(project_names, project => @find_project(project))
+  wishes = find_distinct(project_names, project => @find_project(project))
+  projects = wishes.filter(project => not @projects[project].is_closed())
   @pupil_ids[key] = u32(@pupils.size)
   @pupils.push(Pupil { name, projects })
 }

@@ -75,4 +75,5 @@ test refusal {
   "apart Ann Bo"                          => "no pupil called Bo has been listed"
 }
 
+expect parse("project Art size 1 teams 0\npupil Ann wants Art Art") fails :bad_line(2, _)
 expect parse("project Art size 2") fails :no_pupils

@@ -28,10 +28,11 @@ pub fn Order.new(class: Class) -> Order {
   Order { projects, signed_up, last_positions }
 }
 
-// Repeatedly takes the project that leaves the fewest pupils waiting.
+// Repeatedly takes the open project that leaves the fewest pupils waiting.
 fn order_projects(class: Class, signed_up: [List<PupilId>]) -> List<ProjectId> {
   var ordered = List<ProjectId>(), decided_counts = List.filled(class.pupils.size, 0)
   var undecided = List.filled_by(class.projects.size, id => u32(id))
+  undecided.retain(project => not class.projects[project].is_closed())
   loop {
     best = undecided.find_min_by(project => signed_up[project].sum(pupil => {
       starts_waiting = decided_counts[pupil] == 0

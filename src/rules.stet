@@ -4,13 +4,15 @@ import ./class { Class, Limits, ProjectId, PupilId }
 
 pub data Team { project: ProjectId, members: List<PupilId> }
 
-pub type TeamFault = wrong_size | not_signed_up(PupilId) | kept_apart(PupilId, PupilId)
+pub type TeamFault = closed | wrong_size | not_signed_up(PupilId) | kept_apart(PupilId, PupilId)
 
 // Returns the first reason that a team isn't allowed, or none if it is.
 pub fn team_fault(class: Class, team: Team) -> TeamFault? {
   claim (result is none) == is_allowed(class, team)
 
-  if not is_within(team.members.size, class.projects[team.project].team_size) { return :wrong_size }
+  project = class.projects[team.project]
+  if project.is_closed() { return :closed }
+  if not is_within(team.members.size, project.team_size) { return :wrong_size }
   for member in team.members {
     pupil = class.pupils[member]
     if not pupil.projects.has(team.project) { return :not_signed_up(member) }

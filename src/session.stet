@@ -140,6 +140,7 @@ fn Session.unfix(edit self, name: Str) {
 
 fn Session.explain(self, refusal: FixError) -> Text {
   match refusal {
+    :not_allowed(:closed) => "the project is closed"
     :not_allowed(:wrong_size) => "the project doesn't allow a team of that size"
     :not_allowed(:not_signed_up(pupil)) => "{@name(pupil)} didn't sign up for that project"
     :not_allowed(:kept_apart(one, other)) => "{@name(one)} and {@name(other)} must be kept apart"
