@@ -1,0 +1,17 @@
+"""Makes ordinary classes, whose need for memory is tested or is given in README.md."""
+import os
+
+with open(os.path.join(os.path.dirname(__file__), "..", "examples", "thirty.txt")) as file:
+    THIRTY = file.read()
+
+
+def first_of_thirty(pupils, apart):
+    """Has the same projects and the first of the same pupils, with other pairs to keep apart."""
+    lines = THIRTY.splitlines()
+    kept = [line for line in lines if line.startswith("project")]
+    kept += [line for line in lines if line.startswith("pupil")][:pupils]
+    return "\n".join(kept + [f"apart s{one} s{other}" for one, other in apart]) + "\n"
+
+
+TWENTY_EIGHT = first_of_thirty(28, [(11, 15), (6, 18), (6, 15), (21, 26)])
+TWENTY_SEVEN = first_of_thirty(27, [(18, 19), (5, 23), (11, 26), (6, 24)])
