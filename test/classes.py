@@ -1,5 +1,8 @@
 """Makes ordinary classes, whose need for memory is tested or is given in README.md."""
 import os
+import random
+
+from tool import class_file
 
 with open(os.path.join(os.path.dirname(__file__), "..", "examples", "thirty.txt")) as file:
     THIRTY = file.read()
@@ -15,3 +18,11 @@ def first_of_thirty(pupils, apart):
 
 TWENTY_EIGHT = first_of_thirty(28, [(11, 15), (6, 18), (6, 15), (21, 26)])
 TWENTY_SEVEN = first_of_thirty(27, [(18, 19), (5, 23), (11, 26), (6, 24)])
+
+
+def random_class(seed, pupils, projects, limits, wish_count):
+    """Each pupil's wishes are drawn at random, and so are four pairs to keep apart."""
+    rng = random.Random(seed)
+    wishes = [rng.sample(range(projects), wish_count) for _ in range(pupils)]
+    apart = [rng.sample(range(pupils), 2) for _ in range(4)]
+    return class_file([limits] * projects, wishes, apart)

@@ -1,8 +1,40 @@
 #!/usr/bin/env python3
-"""Checks that ordinary classes are counted in as little memory as they should be."""
-from classes import THIRTY, TWENTY_EIGHT, TWENTY_SEVEN
+"""Checks that ordinary classes need no more memory than was recorded for them, give or take."""
+from classes import THIRTY, TWENTY_EIGHT, TWENTY_SEVEN, random_class
+from peak import MIB, fits, peak_of, run_within, write
 from tool import ask, check
 
 check(ask(THIRTY, "count"), (0, ["13847263966550 divisions"]))
 check(ask(TWENTY_EIGHT, "count", "--memory", "336M"), (0, ["477525117060 divisions"]))
 check(ask(TWENTY_SEVEN, "count", "--memory", "208M"), (0, ["113386780330 divisions"]))
+
+# Each class has the lowest limit that it fits in, and its peak, in MiB.
+NEEDS = [
+    ("thirty", THIRTY, 820, 743),
+    ("twenty-eight", TWENTY_EIGHT, 280, 192),
+    ("twenty-seven", TWENTY_SEVEN, 169, 110),
+    ("five-projects-0", random_class(0, 27, 5, "size 3-4 teams 1-2", 2), 102, 73),
+    ("five-projects-1", random_class(1, 27, 5, "size 3-4 teams 1-2", 2), 113, 81),
+    ("five-projects-2", random_class(2, 27, 5, "size 3-4 teams 1-2", 2), 265, 201),
+    ("six-projects-0", random_class(0, 30, 6, "size 3-4 teams 1-2", 2), 116, 83),
+    ("six-projects-1", random_class(1, 30, 6, "size 3-4 teams 1-2", 2), 182, 112),
+    ("six-projects-2", random_class(2, 30, 6, "size 3-4 teams 1-2", 2), 254, 181),
+    ("three-sizes", random_class(2, 26, 6, "size 2-4 teams 0-2", 2), 96, 60),
+    ("one-team-each", random_class(2, 30, 8, "size 3-4 teams 1", 3), 238, 134),
+    ("no-quota", random_class(1, 28, 5, "size 3-4", 2), 252, 148),
+]
+
+# A limit has to be right to within a tenth both ways. Otherwise a gain that wasn't recorded could
+# hide a later loss. A peak depends a little on the machine, so it has more leeway.
+faults = []
+for name, text, limit, peak in NEEDS:
+    write(name, text)
+    run = run_within(name, limit * MIB * 11 // 10, ["count"])
+    if run.returncode != 0:
+        faults.append(f"{name} needs a limit well above {limit}M")
+    elif peak_of(run) > 1.2 * peak * MIB:
+        faults.append(f"{name} peaks at {peak_of(run) // MIB} MiB, well above {peak}")
+    elif fits(name, limit * MIB * 9 // 10, ["count"]):
+        faults.append(f"{name} needs a limit well below {limit}M, so record that")
+
+check(faults, [])

@@ -21,11 +21,15 @@ def write(name, text):
         file.write(text)
 
 
+def peak_of(run):
+    return int(run.stderr.split()[-1]) * KIB
+
+
 def run_within(name, limit, questions=(), script=b""):
     """Runs the program with the script as its input, and checks that it stays in the limit."""
     command = [os.environ["PROGRAM"], name, *questions, "--memory", f"{limit // KIB}K"]
     run = subprocess.run([TIME, "--format=%M", *command], input=script, capture_output=True)
-    peak = int(run.stderr.split()[-1]) * KIB
+    peak = peak_of(run)
     assert peak <= limit, f"{name}: {peak / MIB:.1f} MiB at a limit of {limit / MIB:.1f} MiB"
     return run
 
