@@ -1,5 +1,5 @@
 // One stage's choices, indexed so that those which suit a state can be found without trying them
-// all. Choice 0 is to take no team, and the stage's teams follow it.
+// all. They're the stage's teams, counting from 0, and last of all the choice to take no team.
 import ./bitmap_index { BitmapIndex }
 import ./budget { Budget }
 import ./frontier { Seat, has_bit, set_bit }
@@ -35,7 +35,7 @@ pub fn Choices.new(
   width: Size,
   edit budget: Budget,
 ) -> Choices {
-  count = 1 + stage.end_team - stage.first_team
+  count = stage.end_team - stage.first_team + 1
   paid_bytes = count * (width * word_bytes + id_bytes)  // The ids are for the results of `find`.
   budget.spend(paid_bytes)
 
@@ -48,7 +48,8 @@ pub fn Choices.new(
   var members = List.filled(count * width, u64(0))
   feature_count = 1 + 2 * seats.size + stage.sizes.size
   index = BitmapIndex.new(count, feature_count, edit budget, (choice, edit features) => {
-    pupils: [u32] = if choice == 0 { [] } else { teams.members(stage.first_team + choice - 1) }
+    team = stage.first_team + choice
+    pupils: [u32] = if team < stage.end_team { teams.members(team) } else { [] }
     features[any_choice] = true
     for pupil in pupils {
       seat = seat_of_pupil[pupil]

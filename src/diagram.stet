@@ -130,20 +130,19 @@ inline fn chain_edges(
       if teams.end <= count and is_ordered(old nodes, count) { is_ordered(nodes, count) }
     }
 
-    edges = layer.edges_from(state)
-    var low = if edges is [first, ..] and first.choice == 0 {
-      later[first.target]
-    } else {
-      dead_end
-    }
-
-    var low_team = teams.end
-    for edge in reverse edges {
+    var low = dead_end, low_team = teams.end
+    for edge in reverse layer.edges_from(state) {
       invariant teams.first <= low_team <= teams.end and starts_from(nodes, low, low_team)
 
       high = later[edge.target]
-      if edge.choice == 0 or high == dead_end { continue }
-      node = Node { team: u32(teams.first + edge.choice - 1), low, high }
+      if high == dead_end { continue }
+      team = teams.first + edge.choice
+      if team == teams.end {  // This edge takes no team, and is the state's last.
+        low = high
+        continue
+      }
+
+      node = Node { team: u32(team), low, high }
       if node.team >= low_team { panic("a state's edges are out of order") }
       low_team = node.team
       if id_for(node, edit budget) is some(id) and id < nodes.size {

@@ -14,8 +14,8 @@ const offset_bytes = 4
 // New states are looked up this many words at a time, so that their cache misses overlap.
 const batch_words = 1024
 
-// Making this choice leads to the state with this id in the next layer. Choice 0 takes no team, and
-// choice n takes the stage's nth.
+// Making this choice leads to the state with this id in the next layer. A choice takes one of the
+// stage's teams, counting from 0, and the one after those takes no team.
 pub data Edge { choice: u32, target: u32 }
 
 // The states before one stage, and the edges that leave them. The first layer has one state, and so
@@ -111,7 +111,8 @@ fn Search.advance(
         batch.push((word | choices.members[choice * width + i]) & ~dropped[i])
       }
 
-      batch[batch.size - width] |= min(tally + u64(choice != 0), u64(stage.tally_cap))
+      takes_team = stage.first_team + choice < stage.end_team
+      batch[batch.size - width] |= min(tally + u64(takes_team), u64(stage.tally_cap))
       layers.edges.push(Edge { choice, target: 0 })
       if batch.size >= batch_words {
         layers.set_targets(edit batch, edit next_states, edit budget)

@@ -5,8 +5,9 @@ fn paths(plan: Plan, layers: Layers, position: Int, state: Int) -> List<ModelDiv
   if position == layers.count() { return [[]] }
   layers.at(position).edges_from(state).flat_map(edge => {
     endings = paths(plan, layers, position + 1, edge.target)
-    if edge.choice == 0 { return endings }
-    team = as_model(plan.teams.team(plan.stages[position].first_team + edge.choice - 1))
+    id = plan.stages[position].first_team + edge.choice
+    if id == plan.stages[position].end_team { return endings }
+    team = as_model(plan.teams.team(id))
     endings.map(ending => (ending + [team]).sorted())
   })
 }
