@@ -127,5 +127,5 @@ tests show that it holds the right divisions.
 | diagram, counts | Reduce those to the diagram, and count the endings below each node |
 | divisions, dice | Number, filter and draw the divisions |
 | endings, proofs/ | What a diagram means, and lemmas about it. These aren't compiled |
-| budget, key_table, bitmap_index | The memory limit, a hash table and an index of the teams |
+| budget, key_table, bitmap_index, edge_stack | The memory limit, a hash table, an index of the teams, and the search's edges |
 | session, main | The questions and the command line |

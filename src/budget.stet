@@ -2,7 +2,8 @@
 // them, so a class is refused before the memory is used, and at the same point on every machine.
 //
 // The allocator wastes up to half of a short list, but only a page or so of a long one. So what's
-// kept for every stage goes end to end in one list, and not in a list for each.
+// kept for every stage goes end to end in one list, and not in a list for each. Only the
+// edges, which have to be freed bit by bit, are in the blocks of an EdgeStack.
 
 // A team, a state or a node costs at least 8 bytes, so under this limit their ids fit in 32 bits.
 pub const max_limit = 32 << 30

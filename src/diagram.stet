@@ -9,7 +9,7 @@ import ./budget { Budget, TooComplex }
 import ./class { Class }
 import ./key_table { KeyTable }
 import ./plan { Plan }
-import ./search { Layer, Layers }
+import ./search { Layers }
 import ./team_list { TeamId, TeamList }
 
 const node_bytes = 12
@@ -60,7 +60,8 @@ pub fn Diagram.new(class: Class, edit budget: Budget) -> Diagram {
   Diagram { teams: plan.into_teams(), nodes, root }
 }
 
-// Turns the layers into nodes, from the last to the first, and returns the root.
+// Turns the layers into nodes, from the last to the first, and returns the root. The edges are
+// freed as they're used up, which makes room for the nodes.
 fn reduce(plan: Plan, take layers: Layers, edit nodes: List<Node>, edit budget: Budget) -> NodeId {
   proved require nodes.size == terminal_count
   claim if succeeds {
@@ -69,10 +70,10 @@ fn reduce(plan: Plan, take layers: Layers, edit nodes: List<Node>, edit budget: 
 
   budget.spend(id_bytes)
   var endings: List<NodeId> = [complete], end_team = plan.teams.count()
-  for position in reverse 0..layers.count() {
+  for position in reverse 0..layers.state_counts.size {
     invariant end_team <= plan.teams.count() and is_ordered(nodes, plan.teams.count())
 
-    layer = layers.at(position)
+    state_count = layers.state_counts[position]
     teams = TeamRange { first: plan.stages[position].first_team, end: end_team }
     later = endings.take()
 
@@ -81,32 +82,50 @@ fn reduce(plan: Plan, take layers: Layers, edit nodes: List<Node>, edit budget: 
     if position > 0 and plan.stages[position - 1].tally_cap > 0 {
       var seen = KeyTable.new(2, edit budget)
       first_id = u32(nodes.size)
-      endings = chain_edges(layer, teams, later, edit nodes, edit budget, (node, edit funds) => {
-        key = [u64(node.team), (u64(node.low) << 32) | u64(node.high)]
-        first_id + seen.add(key, edit funds)
-      })
+      endings = chain_edges(
+        edit layers,
+        state_count,
+        teams,
+        later,
+        edit nodes,
+        edit budget,
+        (node, edit funds) => {
+          key = [u64(node.team), (u64(node.low) << 32) | u64(node.high)]
+          first_id + seen.add(key, edit funds)
+        },
+      )
 
       seen.free(edit budget)
     } else {
-      endings = chain_edges(layer, teams, later, edit nodes, edit budget, (_, edit _funds) => none)
+      endings = chain_edges(
+        edit layers,
+        state_count,
+        teams,
+        later,
+        edit nodes,
+        edit budget,
+        (_, edit _funds) => none,
+      )
     }
 
     budget.refund(later.size * id_bytes)
     end_team = teams.first
   }
 
-  budget.refund(layers.paid_bytes())
+  layers.free(edit budget)
   endings[0]
 }
 
 // The teams from `first` up to just before `end`.
 data TeamRange { first: Size, end: Size } where first <= end
 
-// Returns the node for each of the layer's states, given those for the next layer's. A state's
-// edges become a chain of low children, which ends where its edge for no team leads. If nodes may
-// turn up twice, `id_for` returns the id that one already has, or else the next unused id.
+// Uses up the last layer, and returns the node for each of its states, given those for the layer
+// after it. A state's edges become a chain of low children, which ends where its edge for no team
+// leads. If nodes may turn up twice, `id_for` returns the id that one already has, or else the next
+// unused id.
 inline fn chain_edges(
-  layer: Layer,
+  edit layers: Layers,
+  state_count: Size,
   teams: TeamRange,
   later: [NodeId],
   edit nodes: List<Node>,
@@ -123,17 +142,18 @@ inline fn chain_edges(
     if succeeds and teams.end <= count and is_ordered(old nodes, count) { is_ordered(nodes, count) }
   }
 
-  budget.spend(layer.state_count() * id_bytes)
-  var heads = List.filled(layer.state_count(), dead_end)
-  for state in 0..heads.size {
+  budget.spend(state_count * id_bytes)
+  var heads = List.filled(state_count, dead_end)
+  for state in reverse 0..heads.size {
     invariant every count: Int {
       if teams.end <= count and is_ordered(old nodes, count) { is_ordered(nodes, count) }
     }
 
     var low = dead_end, low_team = teams.end
-    for edge in reverse layer.edges_from(state) {
+    for _ in 0..layers.pop_state() {
       invariant teams.first <= low_team <= teams.end and starts_from(nodes, low, low_team)
 
+      edge = layers.pop_edge(edit budget)
       high = later[edge.target]
       if high == dead_end { continue }
       team = teams.first + edge.choice

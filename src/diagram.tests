@@ -1,3 +1,5 @@
+import ./frontier { Frontier }
+import ./headcounts { Headcounts }
 import ./helpers { ample_budget, as_model, diagram_for, one_project, plan_for }
 import ./model { ModelDivision, random_class }
 
@@ -98,9 +100,11 @@ test "states of several words give the model's divisions too" {
 test "reducing pays for the nodes, and gets back what the layers cost" {
   class = random_class(each(0..100))
   plan = plan_for(class.file())
-  var budget = ample_budget()
+  var budget = ample_budget(), setup = ample_budget()
   layers = search.explore(plan, class.wishes.size, edit budget) else return
-  other_bytes = budget.used - layers.paid_bytes()
+  _ = Frontier.of(plan, class.wishes.size, edit setup)
+  _ = Headcounts.new(plan.stages, class.wishes.size, edit setup)
+  other_bytes = setup.used + 8  // The search also keeps the state that it ends in.
   var nodes = List.filled(terminal_count, Node { team: 0, low: dead_end, high: dead_end })
   _ = reduce(plan, layers, edit nodes, edit budget)
 

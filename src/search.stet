@@ -2,51 +2,41 @@
 // Choices that lead to the same state have the same endings, so those are only searched once.
 import ./budget { Budget }
 import ./choices { Choices }
+import ./edge_stack { Edge, EdgeStack }
 import ./frontier { Frontier, set_bit }
 import ./headcounts { Headcounts, StageHeadcounts }
 import ./key_table { KeyTable }
 import ./plan { Plan }
 
 const word_bytes = 8
-const edge_bytes = 8
-const offset_bytes = 4
+const edge_count_bytes = 4
 
 // New states are looked up this many words at a time, so that their cache misses overlap.
 const batch_words = 1024
 
-// Making this choice leads to the state with this id in the next layer. A choice takes one of the
-// stage's teams, counting from 0, and the one after those takes no team.
-pub data Edge { choice: u32, target: u32 }
-
-// The states before one stage, and the edges that leave them. The first layer has one state, and so
-// does the end of the search. The paths from one to the other are the divisions. Other paths stop
-// short, at a state with no edges.
-pub type Layer { all_edges: [Edge], edge_starts: [u32] }
-
-pub fn Layer.state_count(self) -> Size { @edge_starts.size - 1 }
-
-// They're in rising order of choice.
-pub fn Layer.edges_from(self, state: Int) -> [Edge] {
-  @all_edges[@edge_starts[state]..@edge_starts[state + 1]]
-}
-
-// A layer for each stage, laid end to end. Each list of starts also has where the last one ends.
+// Each stage has a layer: the states before it, and the edges that leave them. The first layer has
+// one state, and so does the end of the search. The paths from one to the other are the divisions.
+// Other paths stop short, at a state with no edges.
+//
+// The layers are laid end to end, and are used up from the last state of the last one.
 pub type Layers {
-  edges: List<Edge> = [],
-  edge_starts: List<u32> = [0],
-  state_starts: List<Size> = [0],
+  pub readonly state_counts: List<Size> = [],
+  // How many edges each state has.
+  edge_counts: List<u32> = [],
+  edges: EdgeStack = EdgeStack.new(),
 }
 
-pub fn Layers.count(self) -> Size { @state_starts.size - 1 }
-
-pub fn Layers.at(self, position: Int) -> Layer {
-  edge_starts = @edge_starts[@state_starts[position]..@state_starts[position + 1] + 1]
-  Layer { all_edges: @edges, edge_starts }
+// Removes the last state, and returns how many edges it has. Those have to be popped next.
+pub inline fn Layers.pop_state(edit self) -> Size {
+  @edge_counts.pop() else panic("no state is left")
 }
 
-// Returns how much the search paid for these.
-pub fn Layers.paid_bytes(self) -> Size {
-  @edges.size * edge_bytes + (@edge_starts.size - 1) * offset_bytes
+// A state's edges come off in falling order of choice.
+pub inline fn Layers.pop_edge(edit self, edit budget: Budget) -> Edge { @edges.pop(edit budget) }
+
+// The edges must all have been popped, which refunds them.
+pub fn Layers.free(take self, edit budget: Budget) {
+  budget.refund(@state_counts.sum() * edge_count_bytes)
 }
 
 // Returns none if the class has no division.
@@ -99,45 +89,43 @@ fn Search.advance(
   }
 
   var next_states = KeyTable.new(width, edit budget)
-  var found = List<u32>(), batch = List<u64>()
+  var found = List<u32>(), batch = Batch {}
   for state in @states.chunks(width) {
     tally = state[0] & @frontier.tally_mask
     unplaced = @unfinished - (state.sum(word => word.count_ones()) - tally.count_ones())
     choices.find(state, edit found, size => later.can_follow(stage, Int(tally), unplaced, size))
 
-    budget.spend(offset_bytes + found.size * edge_bytes)
+    budget.spend(edge_count_bytes)
+    layers.edge_counts.push(u32(found.size))
     for choice in found {
       for i, word in state {
-        batch.push((word | choices.members[choice * width + i]) & ~dropped[i])
+        batch.states.push((word | choices.members[choice * width + i]) & ~dropped[i])
       }
 
       takes_team = stage.first_team + choice < stage.end_team
-      batch[batch.size - width] |= min(tally + u64(takes_team), u64(stage.tally_cap))
-      layers.edges.push(Edge { choice, target: 0 })
-      if batch.size >= batch_words {
-        layers.set_targets(edit batch, edit next_states, edit budget)
+      batch.states[batch.states.size - width] |= min(tally + u64(takes_team), u64(stage.tally_cap))
+      batch.edges.push(Edge { choice, target: 0 })
+      if batch.states.size >= batch_words {
+        layers.add_edges(edit batch, edit next_states, edit budget)
       }
     }
-
-    layers.edge_starts.push(u32(layers.edges.size))
   }
 
-  layers.set_targets(edit batch, edit next_states, edit budget)
-  layers.state_starts.push(layers.edge_starts.size - 1)
+  layers.add_edges(edit batch, edit next_states, edit budget)
+  layers.state_counts.push(@states.size / width)
   choices.free(edit budget)
   budget.refund(@states.take().size * word_bytes)
   @states = next_states.into_keys(edit budget)
   @unfinished -= seats.count(seat => seat.is_last_chance)
 }
 
-// Empties the batch, which has the state that each of the newest edges leads to.
-fn Layers.set_targets(
-  edit self,
-  edit batch: List<u64>,
-  edit states: KeyTable,
-  edit budget: Budget,
-) {
-  edit newest = @edges[@edges.size - batch.size / states.width..]
-  states.add_all(batch, edit budget, (position, id) => { newest[position].target = id })
-  batch.clear()
+// Edges that don't have their targets yet, and the state that each one leads to.
+type Batch { edges: List<Edge> = [], states: List<u64> = [] }
+
+// Looks up the batch's states, and moves its edges to the newest layer.
+fn Layers.add_edges(edit self, edit batch: Batch, edit states: KeyTable, edit budget: Budget) {
+  states.add_all(batch.states, edit budget, (position, id) => { batch.edges[position].target = id })
+  @edges.extend(batch.edges, edit budget)
+  batch.edges.clear()
+  batch.states.clear()
 }

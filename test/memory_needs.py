@@ -10,18 +10,18 @@ check(ask(TWENTY_SEVEN, "count", "--memory", "208M"), (0, ["113386780330 divisio
 
 # Each class has the lowest limit that it fits in, and its peak, in MiB.
 NEEDS = [
-    ("thirty", THIRTY, 820, 743),
-    ("twenty-eight", TWENTY_EIGHT, 280, 192),
-    ("twenty-seven", TWENTY_SEVEN, 169, 110),
-    ("five-projects-0", random_class(0, 27, 5, "size 3-4 teams 1-2", 2), 102, 73),
-    ("five-projects-1", random_class(1, 27, 5, "size 3-4 teams 1-2", 2), 113, 81),
-    ("five-projects-2", random_class(2, 27, 5, "size 3-4 teams 1-2", 2), 265, 201),
-    ("six-projects-0", random_class(0, 30, 6, "size 3-4 teams 1-2", 2), 116, 83),
-    ("six-projects-1", random_class(1, 30, 6, "size 3-4 teams 1-2", 2), 182, 112),
-    ("six-projects-2", random_class(2, 30, 6, "size 3-4 teams 1-2", 2), 254, 181),
-    ("three-sizes", random_class(2, 26, 6, "size 2-4 teams 0-2", 2), 96, 60),
-    ("one-team-each", random_class(2, 30, 8, "size 3-4 teams 1", 3), 238, 134),
-    ("no-quota", random_class(1, 28, 5, "size 3-4", 2), 252, 148),
+    ("thirty", THIRTY, 727, 678),
+    ("twenty-eight", TWENTY_EIGHT, 269, 209),
+    ("twenty-seven", TWENTY_SEVEN, 187, 99),
+    ("five-projects-0", random_class(0, 27, 5, "size 3-4 teams 1-2", 2), 83, 57),
+    ("five-projects-1", random_class(1, 27, 5, "size 3-4 teams 1-2", 2), 99, 63),
+    ("five-projects-2", random_class(2, 27, 5, "size 3-4 teams 1-2", 2), 275, 210),
+    ("six-projects-0", random_class(0, 30, 6, "size 3-4 teams 1-2", 2), 100, 69),
+    ("six-projects-1", random_class(1, 30, 6, "size 3-4 teams 1-2", 2), 196, 123),
+    ("six-projects-2", random_class(2, 30, 6, "size 3-4 teams 1-2", 2), 250, 170),
+    ("three-sizes", random_class(2, 26, 6, "size 2-4 teams 0-2", 2), 89, 50),
+    ("one-team-each", random_class(2, 30, 8, "size 3-4 teams 1", 3), 238, 148),
+    ("no-quota", random_class(1, 28, 5, "size 3-4", 2), 252, 147),
 ]
 
 # A limit has to be right to within a tenth both ways. Otherwise a gain that wasn't recorded could
