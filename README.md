@@ -58,16 +58,20 @@ can't be read, and 3 for a class that's too complex.
 
 A class that needs more than 1 GiB is refused before any question is answered. `--memory 4G` sets
 another limit, up to 32G. What matters is how much freedom the pupils have, more than their number.
-Every allowed team is listed first, so a project that takes any 10 to 30 of 30 pupils is too
+Every allowed team is listed first, so an open project that takes any 10 to 30 of 30 pupils is too
 complex, however few divisions there are.
 
-| Class | Divisions | Time | Memory |
-|-|-:|-:|-:|
-| 30 pupils with 2 wishes among 8 projects, in teams of 3-4 | 5 × 10⁹ | 0.05 s | 18 MiB |
-| The same with 3 wishes, and one team to a project | 2 × 10⁹ | 0.3 s | 129 MiB |
-| The same with the wishes spread evenly, and nobody kept apart | 4 × 10¹¹ | 10 s | 3.9 GiB |
-| 24 pupils in any teams of 3 | 9 × 10¹² | 0.6 s | 320 MiB |
-| 24 pupils in any teams of 4 | 5 × 10¹² | 2.6 s | 1.7 GiB |
+| Class | Divisions | Time | Peak memory | Needs `--memory` |
+|-|-:|-:|-:|-:|
+| 30 pupils with 2 wishes among 8 projects, in teams of 3-4 | 2 × 10⁹ | 0.1 s | 26 MiB | 44M |
+| The same with 3 wishes, and one team to a project | 8 × 10¹⁰ | 3.0 s | 1167 MiB | 1328M |
+| The same with the wishes spread evenly, and nobody kept apart | 4 × 10¹¹ | 14.6 s | 3917 MiB | 4192M |
+| examples/thirty.txt: 2 wishes among 5 projects, of 1-2 teams each | 1 × 10¹³ | 5.2 s | 677 MiB | 728M |
+| 24 pupils in any teams of 3 | 9 × 10¹² | 1.0 s | 300 MiB | 416M |
+| 24 pupils in any teams of 4 | 5 × 10¹² | 6.1 s | 1690 MiB | 1888M |
+
+slow/sizes.py makes these classes and prints the table. The first two have random wishes and four
+pairs to keep apart, and other wishes can need several times as much memory, or as little.
 
 There's no time limit. Most classes take a few seconds for each GiB that they use, but two kinds can
 run for minutes or longer in little memory:
@@ -109,6 +113,10 @@ tests show that it holds the right divisions.
   (test/reference.py), and counts with formulas on up to 1,000 (test/large.py). Large teams with
   many pairs to keep apart are counted another way on classes of up to 80 (test/tight.py).
 - That a class which fits is accepted, and that each question comes to an answer.
+- That ordinary classes go on needing as little memory. test/memory_needs.py has a dozen, and fails
+  if the limit that one needs moves by a tenth, or its peak rises by a fifth.
+- That a closed project gives the same answers as striking it from the file, and needs no more
+  memory, on random classes of up to 10 pupils.
 - Reading the class file, finding the names in a question, and printing the answers.
 - That the random bytes are even, by statistics, and that they differ between runs with no `--seed`.
 - That the whole process stays within `--memory`. That covers paying for the other tables, paying

@@ -26,3 +26,7 @@ def random_class(seed, pupils, projects, limits, wish_count):
     wishes = [rng.sample(range(projects), wish_count) for _ in range(pupils)]
     apart = [rng.sample(range(pupils), 2) for _ in range(4)]
     return class_file([limits] * projects, wishes, apart)
+
+
+# Thirty pupils have three wishes each, spread evenly among eight projects.
+EVEN_WISHES = [[s % 8, (s + 1 + s // 10) % 8, (s + 4 + s % 3) % 8] for s in range(30)]

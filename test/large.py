@@ -3,6 +3,7 @@
 from collections import Counter
 from math import comb, factorial
 
+from classes import EVEN_WISHES
 from tool import ask, check, class_file
 
 
@@ -67,10 +68,9 @@ for least, most in [(0, 7), (9, 9), (3, 16), (15, 18)]:
 # Each pupil has three wishes among eight projects. The first 25 fit within the default limit, but
 # all 30 need about 4 GiB.
 projects = ["size 3-4 teams 1"] * 8
-wishes = [[s % 8, (s + 1 + s // 10) % 8, (s + 4 + s % 3) % 8] for s in range(30)]
-expected = one_team_each(8, wishes[:25], 3, 4)
-check(ask(class_file(projects, wishes[:25]), "count"), counts(expected))
-check(ask(class_file(projects, wishes), "count"), (3, []))
+expected = one_team_each(8, EVEN_WISHES[:25], 3, 4)
+check(ask(class_file(projects, EVEN_WISHES[:25]), "count"), counts(expected))
+check(ask(class_file(projects, EVEN_WISHES), "count"), (3, []))
 
 # A class that's split in two has millions of teams, and each state fits just one of them.
 check(ask(class_file(["size 12 teams 1"] * 2, [[0, 1]] * 24), "count"), counts(comb(24, 12)))
