@@ -114,7 +114,7 @@ tests show that it holds the right divisions.
   many pairs to keep apart are counted another way on classes of up to 80 (test/tight.py).
 - That a class which fits is accepted, and that each question comes to an answer.
 - That ordinary classes go on needing as little memory. test/memory_needs.py has a dozen, and fails
-  if the limit that one needs moves by a tenth, or its peak rises by a fifth.
+  if the limit that one needs moves by a tenth, or its peak rises by both a fifth and 24 MiB.
 - That a closed project gives the same answers as striking it from the file, and needs no more
   memory, on random classes of up to 10 pupils.
 - Reading the class file, finding the names in a question, and printing the answers.

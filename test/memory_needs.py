@@ -25,14 +25,15 @@ NEEDS = [
 ]
 
 # A limit has to be right to within a tenth both ways. Otherwise a gain that wasn't recorded could
-# hide a later loss. A peak depends a little on the machine, so it has more leeway.
+# hide a later loss. A peak has more leeway, since the freed blocks that the allocator holds on to
+# differ by some 20 MiB from one kind of build to another.
 faults = []
 for name, text, limit, peak in NEEDS:
     write(name, text)
     run = run_within(name, limit * MIB * 11 // 10, ["count"])
     if run.returncode != 0:
         faults.append(f"{name} needs a limit well above {limit}M")
-    elif peak_of(run) > 1.2 * peak * MIB:
+    elif peak_of(run) > (peak + max(peak // 5, 24)) * MIB:
         faults.append(f"{name} peaks at {peak_of(run) // MIB} MiB, well above {peak}")
     elif fits(name, limit * MIB * 9 // 10, ["count"]):
         faults.append(f"{name} needs a limit well below {limit}M, so record that")
