@@ -1,7 +1,8 @@
 # Notes
 
 ## Open questions
-None.
+- Should a class file that's too large to read within `--memory` get the hint about `--wishes`? It
+  doesn't today. Its wishes aren't known without reading it, and `--wishes` couldn't make it fit.
 
 ## Rules that must always hold
 1. Every division places each pupil exactly once.
@@ -9,13 +10,18 @@ None.
    numbers of teams are in range, and a pair who must be kept apart never share a team.
 3. Counts are exact, however large. No allowed division is missed, and none is counted twice.
 4. Each remaining division has its own number, and is as likely to be drawn as any other.
-5. Fixing a team leaves exactly the divisions that have it, and two pupils are shown as partners
-   only if, and whenever, one of those divisions puts them together.
+5. With `best` off, what remains is exactly the divisions that have every fixed team. With it on,
+   it's exactly those of them that no other of them beats. Two pupils are shown as partners only if,
+   and whenever, a remaining division puts them together.
 6. A class that's too complex for the memory limit is refused, and no partial count is given.
    Whether it's refused or not, the process stays within any limit that it can start in, apart from
-   what its arguments take.
+   what its arguments take. A class that's accepted can be asked anything, `best` included.
 7. Closing a project gives the same counts, teams and partners as striking it and every wish for it
    from the file, so long as each pupil has a wish left.
+8. What remains, and its numbering, depend only on the class file, `--wishes`, the fixed teams and
+   whether `best` is on, and never on the order of the questions.
+9. With `--wishes N`, every answer is as if each pupil's later wishes were struck from the file.
+   Beyond their bytes they don't make a class more complex, but they're still checked for errors.
 
 ## Other rules
 - A project may have any number of teams, or none, unless its line limits them.
@@ -39,10 +45,22 @@ None.
   questions. An argument that has several lines is several questions.
 - The same pupils on another project are another team. The teams of one project have no order.
 - A pair who are kept apart may be in different teams of the same project.
-- A `fix` is refused if no remaining division has the team, or if one of its pupils is in a fixed
-  team already. A refused question changes nothing.
+- A `fix` is refused if no division has both the team and every fixed team, or if one of its pupils
+  is in a fixed team already. `best` makes no difference to that. A refused question changes nothing.
 - At a terminal, the session goes on after a refused question. Anywhere else the run stops there.
-- Fixed teams last for one run. Nothing is saved.
-- A division keeps its number as long as the class file and the fixed teams are the same.
+- Fixed teams and `best` last for one run. Nothing is saved.
+- The best divisions are numbered from 1, in the order that they have with `best` off. `best off`
+  brings the earlier numbers back.
+- The projects on a pupil's line are wish 1, wish 2 and so on. A closed project takes no rank, but
+  an open one does, even if it can't get a team.
+- One division beats another if, at the highest wish number that they give to different numbers of
+  pupils, it gives that wish to fewer. Divisions that tie are equally good.
+- While `best` is on, a count is followed by how many pupils get each wish, unless it's 0. `show` and
+  `draw` mark each pupil who doesn't get wish 1, and nothing else has such marks.
+- `--wishes` takes a whole number from 1 up, of any size, in plain digits. Anything else exits with 2.
+- A `fix` that gives one of its pupils a wish that `--wishes` left out is refused with a message that
+  names `--wishes`. If it's the rest of the class that can't be placed, the message is the usual one.
+- The refusal of a class that's too complex suggests `--wishes` if some pupil has more than one wish
+  in use.
 - A class that can't be divided has 0 divisions, which isn't an error, but `show` and `draw` are
   refused. A class file with no pupils, or with a pupil whose line names no project, is an error.
