@@ -16,12 +16,17 @@ pub data Project { name: Text, team_size: Limits, team_count: Limits = any_numbe
 // A closed project has no allowed teams.
 pub fn Project.is_closed(self) -> Bool { @team_count.most == 0 }
 
-// `projects` leaves out any wish for a closed project, so that it costs nothing later.
+// `projects` has the wishes in use, with wish 1 first. It leaves out any wish for a closed project
+// and any past the class's limit, so that those cost nothing later.
 pub data Pupil { name: Text, projects: List<ProjectId>, apart_from: List<PupilId> = [] }
+
+pub const all_wishes = Size.max_items()
 
 pub type Class {
   pub readonly projects: List<Project> = [],
   pub readonly pupils: List<Pupil> = [],
+  // Only this many of each pupil's wishes are used.
+  wish_limit: Size,
   project_ids: Map<Text, ProjectId> = Map(),
   pupil_ids: Map<Text, PupilId> = Map(),
 }
@@ -45,7 +50,7 @@ pub fn excerpt(input: Str) -> Text {
   if input.size > excerpt_bytes { "{input.first_bytes(excerpt_bytes)}..." } else { input }
 }
 
-pub fn Class.new() -> Class { Class {} }
+pub fn Class.new(wish_limit: Size) -> Class { Class { wish_limit } }
 
 pub fn Class.add_project(edit self, take project: Project) {
   key = unicode.name_key(project.name)
@@ -58,9 +63,9 @@ pub fn Class.add_pupil(edit self, name: Str, project_names: [Str]) {
   key = unicode.name_key(name)
   if @pupil_ids.has(key) { fail NameError.repeated(name) }
   wishes = find_distinct(project_names, project => @find_project(project))
-  projects = wishes.filter(project => not @projects[project].is_closed())
+  ranked = wishes.filter(project => not @projects[project].is_closed())
   @pupil_ids[key] = u32(@pupils.size)
-  @pupils.push(Pupil { name, projects })
+  @pupils.push(Pupil { name, projects: ranked.first_items(@wish_limit) })
 }
 
 pub fn Class.keep_apart(edit self, first: Str, second: Str) {

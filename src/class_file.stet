@@ -4,7 +4,7 @@
 //     pupil Ann wants Robots Garden
 //     apart Ann Bo  # A comment runs to the end of its line.
 import unicode
-import ./class { Class, Limits, Project, any_number }
+import ./class { Class, Limits, Project, all_wishes, any_number }
 
 pub type ParseError = bad_line(line_number: Int, reason: Text) | no_pupils
 
@@ -31,8 +31,8 @@ SyntaxError is Shown {
   fn text(self) -> Text { @message }
 }
 
-pub fn parse(text: Str) -> Class {
-  var parsed = Class.new(), line_number = 0
+pub fn parse(text: Str, wish_limit: Size = all_wishes) -> Class {
+  var parsed = Class.new(wish_limit), line_number = 0
   for line in lines(text.trim_prefix("\u{feff}")) {
     line_number += 1
     add_line(edit parsed, line) catch e { fail ParseError.bad_line(line_number, "{e}") }

@@ -156,3 +156,11 @@ test "closing a project is the same as striking it from the file, and needs no m
     expect closed.named_teams(only_possible) == struck.named_teams(only_possible)
   }
 }
+
+test "a limit on wishes is the same as striking the later ones, and needs no more memory" {
+  (class, wish_limit) = (random_class(each(0..60), most_pupils: 10), each(1, 2, 3))
+  struck = divisions_of(class.with_first_wishes(wish_limit).file())
+  limited = Divisions.new(class_file.parse(class.file(), wish_limit), max_limit)
+  expect least_limit(limited.class) == least_limit(struck.class)
+  expect limited.diagram == struck.diagram
+}

@@ -1,13 +1,14 @@
 // teams CLASS [QUESTION...]
 //
 // Builds the diagram of a class's divisions once, and then answers questions from it.
+import big { Nat }
 import cli
 import io
 import printf
 import settings
 import system
 import ./budget { MemoryLimit, largest_file, left_after_reading, longest_question }
-import ./class { excerpt }
+import ./class { all_wishes, excerpt }
 import ./class_file
 import ./dice { Dice }
 import ./divisions { Divisions }
@@ -19,10 +20,11 @@ data Options {
   questions: List<Text>,  // such as count, or help for a list. With none, reads standard input
   memory: Memory = Memory { bytes: 1 << 30 },  // refuse a class that needs more than this
   seed: Int?,  // make the draws repeatable
+  wishes: WishLimit?,  // use only each pupil's first N wishes
 }
 
 Options is cli.Cli {
-  class_file as "CLASS", questions as "QUESTION", memory as "--memory SIZE"
+  class_file as "CLASS", questions as "QUESTION", memory as "--memory SIZE", wishes as "--wishes N"
 }
 
 type Memory { bytes: MemoryLimit }
@@ -36,6 +38,24 @@ Memory is FromText {
 
   fn read(text: Str) -> Memory? {
     Memory { bytes: try MemoryLimit.of(try settings.SizeBase.binary.parse_size(text)) }
+  }
+}
+
+type WishLimit { count: Size }
+
+WishLimit is Shown {
+  fn text(self) -> Text { "{@count}" }
+}
+
+WishLimit is FromText {
+  misfit = "must be a whole number of at least 1"
+
+  fn read(text: Str) -> WishLimit? {
+    if (try Nat.parse_decimal(text, text.size)).is_zero() { return none }
+
+    // Nobody has so many wishes that their number isn't a Size.
+    count = text.to_int() else all_wishes
+    WishLimit { count: Size.of(count) else all_wishes }
   }
 }
 
@@ -55,7 +75,7 @@ fn main() -> u8 {
     return report(exit_bad_input, "{e}")
   }
 
-  class = class_file.parse(text) catch e {
+  class = class_file.parse(text, options.wishes?.count else all_wishes) catch e {
     return report(exit_bad_input, "{options.class_file}: {e}")
   }
 

@@ -283,3 +283,67 @@ test "a pupil who wants only closed projects leaves no divisions" with scenarios
     expect run_command("alone count 'teams all'") == printed(["0 divisions", "0 teams"])
   })
 }
+
+const six = """
+  project Play size 2-6 teams 0
+  project Robots size 2-3 teams 1
+  project Garden size 2-3 teams 1
+  project Radio size 2 teams 0-1
+  pupil Ann wants Play Robots Garden
+  pupil Bo wants Robots Play Garden Radio
+  pupil Cy wants Robots Radio Garden
+  pupil Di wants Play Garden
+  pupil Eve wants Garden Play Robots Radio
+  pupil Finn wants Radio Robots Garden
+  apart Ann Bo
+  """
+
+test "--wishes uses each pupil's first wishes, and a closed project isn't one" with scenarios {
+  with_tool(() => {
+    write_file("six", six)
+    expect run_command("six count 'teams all' --wishes 1") == printed([
+      "0 divisions",
+      "Robots: Ann Cy",
+      "Robots: Bo Cy",
+      "Garden: Di Eve",
+      "3 teams",
+    ])
+    expect run_command("six count --wishes 2") == printed(["4 divisions"])
+    for limit in ["3", "04", "9223372036854775807", "9".repeat(30)] {
+      expect run_command("six count --wishes {limit}") == printed(["21 divisions"])
+    }
+  })
+}
+
+test "--wishes takes only a whole number of at least 1" with scenarios {
+  with_tool(() => {
+    for limit in [
+      "0",
+      "00",
+      "-1",
+      "+1",
+      "1.5",
+      "1e1",
+      "two",
+      "''",
+      "' 1'",
+      "",
+      "-{"9".repeat(30)}",
+    ] {
+      run = run_command("four count --wishes {limit}")
+      expect run.exit_code == 2 and run.stdout == "" and run.stderr.contains("--wishes")
+    }
+  })
+}
+
+test "the wishes that --wishes leaves out are still checked" with scenarios {
+  with_tool(() => {
+    for (wishes, reason) in [
+      ("Robots Garden Art", "no project called Art has been listed"),
+      ("Robots Garden Garden", "Garden is named twice"),
+    ] {
+      write_file("class", "{four}\npupil Ed wants {wishes}")
+      expect run_command("class count --wishes 1") == refused(2, "class: line 8: {reason}")
+    }
+  })
+}

@@ -59,6 +59,22 @@ pub fn ModelClass.file(self) -> Text {
   text
 }
 
+// Strikes all but each pupil's first few wishes, not counting those for closed projects.
+pub fn ModelClass.with_first_wishes(self, count: Size) -> ModelClass {
+  wishes = @wishes.map(wanted => {
+    wanted.filter(project => @wish_number(wanted, project) <= count or @is_closed(project))
+  })
+
+  ModelClass { ..self, wishes }
+}
+
+fn ModelClass.wish_number(self, wanted: [Int], project: Int) -> Int {
+  position = wanted.find(project) else panic("the pupil wants the project")
+  1 + wanted[..position].count(earlier => not @is_closed(earlier))
+}
+
+fn ModelClass.is_closed(self, project: Int) -> Bool { @projects[project].team_count == (0, 0) }
+
 // Returns every allowed team, sorted.
 pub fn ModelClass.teams(self) -> List<ModelTeam> {
   var teams = List<ModelTeam>()
@@ -105,7 +121,7 @@ fn ModelClass.seat(self, pupil: Int, edit teams: List<ModelTeam>, edit found: Li
 
 fn ModelClass.allows(self, team: ModelTeam) -> Bool {
   (project, members) = team
-  @projects[project].team_count != (0, 0)
+  not @is_closed(project)
     and @projects[project].least_size <= members.size <= @projects[project].most_size
     and members.all(member => @wishes[member].has(project))
     and not @apart.any(((first, second)) => members.has(first) and members.has(second))
