@@ -18,7 +18,13 @@ pub fn Project.is_closed(self) -> Bool { @team_count.most == 0 }
 
 // `projects` has the wishes in use, with wish 1 first. It leaves out any wish for a closed project
 // and any past the class's limit, so that those cost nothing later.
-pub data Pupil { name: Text, projects: List<ProjectId>, apart_from: List<PupilId> = [] }
+pub data Pupil {
+  name: Text,
+  projects: List<ProjectId>,
+  // The wishes past the limit, which only serve to explain a refusal.
+  left_out: List<ProjectId> = [],
+  apart_from: List<PupilId> = [],
+}
 
 pub const all_wishes = Size.max_items()
 
@@ -64,14 +70,22 @@ pub fn Class.add_pupil(edit self, name: Str, project_names: [Str]) {
   if @pupil_ids.has(key) { fail NameError.repeated(name) }
   wishes = find_distinct(project_names, project => @find_project(project))
   ranked = wishes.filter(project => not @projects[project].is_closed())
+  projects = ranked.first_items(@wish_limit)
   @pupil_ids[key] = u32(@pupils.size)
-  @pupils.push(Pupil { name, projects: ranked.first_items(@wish_limit) })
+  @pupils.push(Pupil { name, projects, left_out: ranked[projects.size..] })
 }
 
 pub fn Class.keep_apart(edit self, first: Str, second: Str) {
   pair = @find_pupils([first, second])
   @pupils[pair[0]].apart_from.push_unique(pair[1])
   @pupils[pair[1]].apart_from.push_unique(pair[0])
+}
+
+// Returns the highest wish number that's in use.
+pub fn Class.most_wishes(self) -> Size {
+  claim every pupil in @pupils { pupil.projects.size <= result }
+
+  @pupils.map(pupil => pupil.projects.size).max() else 0
 }
 
 pub fn Class.find_project(self, name: Str) -> ProjectId {

@@ -71,7 +71,7 @@ fn main() -> u8 {
   options = cli.read<Options>("teams") catch e { return cli.report(e) }
   limit = options.memory.bytes
   text = io.read_text(options.class_file.path(), max_bytes: largest_file(limit)) catch e {
-    if e.reason is :too_large { return report_too_complex(options.memory) }
+    if e.reason is :too_large { return report_too_complex(options.memory, most_wishes: none) }
     return report(exit_bad_input, "{e}")
   }
 
@@ -79,8 +79,9 @@ fn main() -> u8 {
     return report(exit_bad_input, "{options.class_file}: {e}")
   }
 
+  most_wishes = class.most_wishes()
   divisions = Divisions.new(class, left_after_reading(limit, text.size)) catch _ {
-    return report_too_complex(options.memory)
+    return report_too_complex(options.memory, most_wishes)
   }
 
   var session = Session.new(divisions, Dice.new(options.seed))
@@ -127,8 +128,14 @@ fn answer(edit session: Session, text: Str) -> Bool {
   true
 }
 
-fn report_too_complex(memory: Memory) -> u8 {
-  report(exit_too_complex, "the class is too complex for the --memory limit of {memory}")
+// The wishes aren't known if the file was too large to read, and fewer wouldn't help then.
+fn report_too_complex(memory: Memory, most_wishes: Size?) -> u8 {
+  var message = "the class is too complex for the --memory limit of {memory}"
+  if most_wishes is some(most) and most > 1 {
+    message.add(". Try --wishes {most - 1}, which uses only each pupil's first wishes")
+  }
+
+  report(exit_too_complex, message)
 }
 
 // Prints the message on standard error, with any control characters escaped, and returns the code.

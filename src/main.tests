@@ -1,6 +1,6 @@
 // These tests run the real main on a simulated machine.
 import server/scenarios { CommandResult, becomes_true, run_command, start_command, write_file }
-import ./helpers { line_endings, one_project }
+import ./helpers { line_endings, one_project, two_ways_each }
 
 const four = """
   project Robots size 2
@@ -344,6 +344,39 @@ test "the wishes that --wishes leaves out are still checked" with scenarios {
     ] {
       write_file("class", "{four}\npupil Ed wants {wishes}")
       expect run_command("class count --wishes 1") == refused(2, "class: line 8: {reason}")
+    }
+  })
+}
+
+test "a fix that needs a wish that was left out says so" with scenarios {
+  with_tool(() => {
+    write_file("six", six)
+    for (question, reason) in [
+      ("fix Garden Di Cy", "--wishes left out Cy's wish for that project"),
+      ("fix Radio Finn Di", "Di didn't sign up for that project"),
+      ("fix Play Ann Eve", "the project is closed"),
+    ] {
+      expect run_command("six '{question}' --wishes 2") == refused(1, "{question}: {reason}")
+    }
+  })
+}
+
+test "a class that's too complex gets a hint, if there are wishes to leave out" with scenarios {
+  with_tool(() => {
+    refusal = "the class is too complex for the --memory limit of 2.1 MiB"
+    hint = "which uses only each pupil's first wishes"
+    write_file(
+      "class",
+      "project Play size 1 teams 0\nproject Maps size 1\n{two_ways_each(60)}"
+        + "pupil Ann wants Art Play Maps Music",
+    )
+    for (option, ending) in [
+      ("", ". Try --wishes 2, {hint}"),
+      ("--wishes 9", ". Try --wishes 2, {hint}"),
+      ("--wishes 2", ". Try --wishes 1, {hint}"),
+      ("--wishes 1", ""),
+    ] {
+      expect run_command("class count --memory 2120K {option}") == refused(3, refusal + ending)
     }
   })
 }

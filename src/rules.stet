@@ -4,7 +4,12 @@ import ./class { Class, Limits, ProjectId, PupilId }
 
 pub data Team { project: ProjectId, members: List<PupilId> }
 
-pub type TeamFault = closed | wrong_size | not_signed_up(PupilId) | kept_apart(PupilId, PupilId)
+pub type TeamFault =
+  | closed
+  | wrong_size
+  | not_signed_up(PupilId)
+  | wish_left_out(PupilId)
+  | kept_apart(PupilId, PupilId)
 
 // Returns the first reason that a team isn't allowed, or none if it is.
 pub fn team_fault(class: Class, team: Team) -> TeamFault? {
@@ -15,7 +20,11 @@ pub fn team_fault(class: Class, team: Team) -> TeamFault? {
   if not is_within(team.members.size, project.team_size) { return :wrong_size }
   for member in team.members {
     pupil = class.pupils[member]
-    if not pupil.projects.has(team.project) { return :not_signed_up(member) }
+    if not pupil.projects.has(team.project) {
+      if pupil.left_out.has(team.project) { return :wish_left_out(member) }
+      return :not_signed_up(member)
+    }
+
     for other in team.members {
       if pupil.apart_from.has(other) { return :kept_apart(member, other) }
     }

@@ -143,6 +143,8 @@ fn Session.explain(self, refusal: FixError) -> Text {
     :not_allowed(:closed) => "the project is closed"
     :not_allowed(:wrong_size) => "the project doesn't allow a team of that size"
     :not_allowed(:not_signed_up(pupil)) => "{@name(pupil)} didn't sign up for that project"
+    :not_allowed(:wish_left_out(pupil)) =>
+      "--wishes left out {@name(pupil)}'s wish for that project"
     :not_allowed(:kept_apart(one, other)) => "{@name(one)} and {@name(other)} must be kept apart"
     :already_fixed(pupil) => "{@name(pupil)} is already in a fixed team"
     :not_fixed(pupil) => "{@name(pupil)} isn't in a fixed team"
