@@ -2,17 +2,18 @@
 // list, and each has the same number of 64-bit limbs, with the lowest first.
 import big { Nat, limbs_value, place_value }
 import ./budget { Budget }
-import ./diagram { Node, NodeId, complete, dead_end, is_ordered, terminal_count }
-import ./endings { open_endings, open_endings_of_node }
+import ./diagram { Node, NodeId, complete, is_ordered, terminal_count }
+import ./endings { open_endings }
+import ./filter { Filter }
 
 const limb_bytes = 8
 
 pub type Counts { width: Size, limbs: List<u64> }
 
-// Each node's count is the number of endings below it in which every team is open.
-pub spec fn Counts.are_exact(self, nodes: [Node], is_open: [Bool]) -> Bool {
+// Each node's count is the number of endings below it that take only open edges.
+pub spec fn Counts.are_exact(self, nodes: [Node], filter: Filter) -> Bool {
   @has_room_for(nodes)
-    and every id in 0..nodes.size { @value(id) == open_endings(nodes, is_open, id).size }
+    and every id in 0..nodes.size { @value(id) == open_endings(nodes, filter, id).size }
 }
 
 pub spec fn Counts.has_room_for(self, nodes: [Node]) -> Bool {
@@ -25,10 +26,10 @@ spec fn value_at(limbs: [u64], width: Int, id: Int) -> Int {
   limbs_value(limbs.slice(id * width, id * width + width) else [])
 }
 
-// Uses as few limbs as the largest count needs. An ending only counts if all of its teams are open.
-pub fn Counts.new(nodes: [Node], is_open: [Bool], edit budget: Budget) -> Counts {
-  proved require is_ordered(nodes, is_open.size)
-  claim if succeeds { result.are_exact(nodes, is_open) }
+// Uses as few limbs as the largest count needs. An ending only counts if all of its edges are open.
+pub fn Counts.new(nodes: [Node], filter: Filter, edit budget: Budget) -> Counts {
+  proved require is_ordered(nodes, filter.is_open.size)
+  claim if succeeds { result.are_exact(nodes, filter) }
   claim if succeeds {
     budget.used - old budget.used == result.limbs.size * limb_bytes
   }
@@ -38,7 +39,7 @@ pub fn Counts.new(nodes: [Node], is_open: [Bool], edit budget: Budget) -> Counts
     budget.spend(nodes.size * limb_bytes)
     counts.width += 1
     counts.limbs.grow_by(nodes.size, 0)
-    if counts.fill(nodes, is_open) { return counts }
+    if counts.fill(nodes, filter) { return counts }
   }
 }
 
@@ -56,30 +57,32 @@ pub inline fn Counts.is_zero(self, id: NodeId) -> Bool {
   limbs.all(limb => limb == 0)
 }
 
-// No team may be open now that wasn't at first. Then no count is larger than it was, so they all
+// No edge may be open now that wasn't at first. Then no count is larger than it was, so they all
 // fit.
-pub fn Counts.recount(edit self, nodes: [Node], is_open: [Bool]) {
-  proved require is_ordered(nodes, is_open.size), @has_room_for(nodes)
-  claim @are_exact(nodes, is_open)
+pub fn Counts.recount(edit self, nodes: [Node], filter: Filter) {
+  proved require is_ordered(nodes, filter.is_open.size), @has_room_for(nodes)
+  claim @are_exact(nodes, filter)
 
-  if not @fill(nodes, is_open) { panic("closing teams made a count larger") }
+  if not @fill(nodes, filter) { panic("closing edges made a count larger") }
 }
 
 // Returns false if some count doesn't fit.
-fn Counts.fill(edit self, nodes: [Node], is_open: [Bool]) -> Bool {
-  proved require is_ordered(nodes, is_open.size), @has_room_for(nodes)
-  claim if result { @are_exact(nodes, is_open) }
+fn Counts.fill(edit self, nodes: [Node], filter: Filter) -> Bool {
+  proved require is_ordered(nodes, filter.is_open.size), @has_room_for(nodes)
+  claim if result { @are_exact(nodes, filter) }
 
   // Most counts are one limb, and the constant gives them a copy with no inner loop.
-  if @width == 1 { return add_up(edit @limbs, 1, nodes, is_open) }
-  add_up(edit @limbs, @width, nodes, is_open)
+  if @width == 1 { return add_up(edit @limbs, 1, nodes, filter) }
+  add_up(edit @limbs, @width, nodes, filter)
 }
 
-inline fn add_up(edit limbs: [u64], width: Size, nodes: [Node], is_open: [Bool]) -> Bool {
-  proved require is_ordered(nodes, is_open.size), width >= 1, limbs.size == nodes.size * width
+inline fn add_up(edit limbs: [u64], width: Size, nodes: [Node], filter: Filter) -> Bool {
+  proved require is_ordered(nodes, filter.is_open.size),
+    width >= 1,
+    limbs.size == nodes.size * width
   claim if result {
     every id in 0..nodes.size {
-      value_at(limbs, width, id) == open_endings(nodes, is_open, id).size
+      value_at(limbs, width, id) == open_endings(nodes, filter, id).size
     }
   }
 
@@ -88,13 +91,11 @@ inline fn add_up(edit limbs: [u64], width: Size, nodes: [Node], is_open: [Bool])
   proof big.value_of_zeros(limbs[..width])
   for id in terminal_count..nodes.size {
     invariant every done in 0..id {
-      value_at(limbs, width, done) == open_endings(nodes, is_open, done).size
+      value_at(limbs, width, done) == open_endings(nodes, filter, done).size
     }
 
-    node = nodes[id]
-    high = if is_open[node.team] { node.high } else { dead_end }
-    if not add(edit limbs, width, id, node.low, high) { return false }
-    proof open_endings_of_node(nodes, is_open, id)
+    node = filter.apply(nodes, id)
+    if not add(edit limbs, width, id, node.low, node.high) { return false }
   }
 
   true

@@ -1,9 +1,10 @@
 import ./budget { TooComplex }
+import ./filter { Cut }
 import ./helpers { ample_budget, diagram_for, one_project, two_ways_each }
 
 fn count(file: Str, take budget: Budget = ample_budget()) -> Nat {
   diagram = diagram_for(file)
-  Counts.new(diagram.nodes, List.filled(diagram.teams.count(), true), edit budget).at(diagram.root)
+  Counts.new(diagram.nodes, Filter.all_open(diagram.teams.count()), edit budget).at(diagram.root)
 }
 
 fn count_for(pupil_count: Size, limits: Str) -> u64? {
@@ -36,4 +37,18 @@ test "a count that needs more limbs than fit in memory is refused" {
   one_limb_each = diagram_for(two_ways_each(64)).nodes.size * limb_bytes
   expect count(two_ways_each(64), Budget.new(2 * one_limb_each - 1)) fails TooComplex {}
   expect count(two_ways_each(64), Budget.new(2 * one_limb_each)) succeeds
+}
+
+test "a cut takes away the endings on one edge of one node" {
+  // The root decides whether one of the three pupils takes a project, and the others don't mind.
+  diagram =
+    diagram_for("project Maps size 1\n{two_ways_each(3).replace("Music\n", "Music Maps\n")}")
+  var filter = Filter.all_open(diagram.teams.count()), budget = ample_budget()
+  var counts = Counts.new(diagram.nodes, filter, edit budget)
+  filter.cuts = List.filled(diagram.nodes.size, Cut.neither)
+  for (cut, expected) in [(Cut.low, 9), (Cut.high, 18), (Cut.neither, 27)] {
+    filter.cuts[diagram.root] = cut
+    counts.recount(diagram.nodes, filter)
+    expect counts.at(diagram.root).to_u64() == u64(expected)
+  }
 }

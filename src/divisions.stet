@@ -2,7 +2,6 @@
 //
 // A division places each pupil once, so it has a given team exactly when it has no other team with
 // any of those pupils. Fixing a team therefore just closes the high edges of its rivals' nodes.
-// That needs no new nodes, so it can't run out of memory, and it's easily undone.
 part proofs/fixing
 
 import big { Nat }
@@ -12,8 +11,9 @@ import ./counts { Counts }
 import ./diagram { Diagram, complete, terminal_count }
 import ./endings {
   Ending, endings, endings_rise, follows_children, includes, is_all_open, is_used, open_endings,
-  open_endings_differ, open_endings_of_node, uses_of_node,
+  open_endings_differ, uncut_endings, uses_of_node,
 }
+import ./filter { Filter }
 import ./rules { Team, TeamFault, is_same_team, times_placed }
 import ./team_list { TeamId }
 
@@ -27,14 +27,17 @@ pub type Divisions {
   pub readonly class: Class,
   diagram: Diagram,
   pub readonly fixed: List<Team> = [],
-  // For each allowed team, false if it would take a pupil away from a fixed one.
-  is_open: List<Bool>,
+  // This closes each team that would take a pupil away from a fixed one.
+  filter: Filter,
   counts: Counts,
 }
   claim every team in @fixed { can_be_fixed(team, @class.pupils.size) }
-  claim @is_open.size == @diagram.teams.count()
-  claim every id, is_open in @is_open { is_open == has_no_rival(@diagram.teams.listed(id), @fixed) }
-  claim @counts.are_exact(@diagram.nodes, @is_open)
+  claim @filter.is_open.size == @diagram.teams.count()
+  claim every id, is_open in @filter.is_open {
+    is_open == has_no_rival(@diagram.teams.listed(id), @fixed)
+  }
+  claim @filter.cuts.is_empty()
+  claim @counts.are_exact(@diagram.nodes, @filter)
   claim every method {
     identical(@class, old @class) and identical(@diagram, old @diagram)
   }
@@ -44,7 +47,7 @@ pub spec fn Divisions.all(self) -> List<Ending> { endings(@diagram.nodes, @diagr
 
 // Lists the divisions that remain, in the order of their numbers.
 pub spec fn Divisions.remaining(self) -> List<Ending> {
-  open_endings(@diagram.nodes, @is_open, @diagram.root)
+  open_endings(@diagram.nodes, @filter, @diagram.root)
 }
 
 pub spec fn Divisions.has_team(self, division: Ending, team: Team) -> Bool {
@@ -65,8 +68,9 @@ pub proof fn remaining_have_the_fixed_teams(divisions: Divisions) {
     every team in divisions.fixed { divisions.has_team(division, team) }
   })
 
+  uncut_endings(divisions.diagram.nodes, divisions.filter, divisions.diagram.root)
   prove every division in divisions.all() {
-    is_all_open(division, divisions.is_open)
+    is_all_open(division, divisions.filter.is_open)
       == every team in divisions.fixed { divisions.has_team(division, team) }
   } by {
     open_means_fixed(divisions, division)
@@ -92,10 +96,11 @@ pub fn Divisions.new(take class: Class, limit: MemoryLimit) -> Divisions {
   budget.spend(diagram.nodes.size * question_bytes_per_node)
   budget.spend(diagram.teams.count() * question_bytes_per_team)
   budget.spend(class.pupils.size * class.pupils.size)  // This is for the table of partners.
-  is_open = List.filled(diagram.teams.count(), true)
-  counts = Counts.new(diagram.nodes, is_open, edit budget)
-  proof endings_rise(diagram.nodes, is_open.size, diagram.root, 0)
-  Divisions { class, diagram, is_open, counts }
+  filter = Filter.all_open(diagram.teams.count())
+  counts = Counts.new(diagram.nodes, filter, edit budget)
+  proof endings_rise(diagram.nodes, diagram.teams.count(), diagram.root, 0)
+  proof uncut_endings(diagram.nodes, filter, diagram.root)
+  Divisions { class, diagram, filter, counts }
 }
 
 pub fn Divisions.count(self) -> Nat {
@@ -140,7 +145,7 @@ pub proof fn each_has_its_own_index(
   claim any team in earlier { not later.has(team) }
 
   (one, other) = (divisions.remaining()[i], divisions.remaining()[j])
-  open_endings_differ(divisions.diagram.nodes, divisions.is_open, divisions.diagram.root, i, j)
+  open_endings_differ(divisions.diagram.nodes, divisions.filter, divisions.diagram.root, i, j)
   if one.first_where(id => not other.has(id)) is some(id) {
     prove teams.named(one).has(teams.listed(id)) and not teams.named(other).has(teams.listed(id))
     permutation_has_same_items(later, teams.named(other))
@@ -154,15 +159,13 @@ fn Divisions.ending_at(self, index: Nat) -> Ending {
   // At each node, the endings that have its team are numbered before those that don't.
   var ending = Ending(), id = @diagram.root, rest = index
   while id != complete {
-    spec below = open_endings(@diagram.nodes, @is_open, id)
+    spec below = open_endings(@diagram.nodes, @filter, id)
 
     invariant id < @diagram.nodes.size and rest.value() < below.size
     invariant ending + below[rest.value()] == @remaining()[index.value()]
 
-    node = @diagram.nodes[id]
-    proof open_endings_of_node(@diagram.nodes, @is_open, id)
-    with_team = if @is_open[node.team] { @counts.at(node.high) } else { Nat.zero() }
-    if rest.checked_sub(with_team) is some(beyond) {
+    node = @filter.apply(@diagram.nodes, id)
+    if rest.checked_sub(@counts.at(node.high)) is some(beyond) {
       rest = beyond
       id = node.low
     } else {
@@ -278,35 +281,35 @@ fn Divisions.possible_teams(self) -> List<Bool> {
   claim every id, is_possible in result { is_possible == @is_possible(id) }
 
   nodes = @diagram.nodes
-  var is_possible = List.filled(@is_open.size, false), is_reached = List.filled(nodes.size, false)
+  var is_possible = List.filled(@filter.is_open.size, false)
+  var is_reached = List.filled(nodes.size, false)
   is_reached[@diagram.root] = true
   for id in reverse terminal_count..nodes.size {
     // Each possible team has been found, or is below a node that has been reached but not tried.
     invariant every team, is_found in is_possible {
-      is_used(nodes, @is_open, @diagram.root, team)
+      is_used(nodes, @filter, @diagram.root, team)
         == (is_found or any waiting in 0..id {
-          is_reached[waiting] and is_used(nodes, @is_open, waiting, team)
+          is_reached[waiting] and is_used(nodes, @filter, waiting, team)
         })
     }
 
     if not is_reached[id] { continue }
-    prove every team in 0..is_possible.size { follows_children(nodes, @is_open, id, team) } by {
-      uses_of_node(nodes, @is_open, id, team)
+    prove every team in 0..is_possible.size { follows_children(nodes, @filter, id, team) } by {
+      uses_of_node(nodes, @filter, id, team)
     }
 
-    node = nodes[id]
+    node = @filter.apply(nodes, id)
     is_reached[node.low] = true
-    if not @is_open[node.team] { continue }
     is_reached[node.high] = true
     is_possible[node.team] = is_possible[node.team] or not @counts.is_zero(node.high)
   }
 
   prove every team in 0..is_possible.size {
-    not is_used(nodes, @is_open, 0, team) and not is_used(nodes, @is_open, 1, team)
+    not is_used(nodes, @filter, 0, team) and not is_used(nodes, @filter, 1, team)
   }
 
   prove every team in 0..is_possible.size {
-    is_used(nodes, @is_open, @diagram.root, team) == @is_possible(team)
+    is_used(nodes, @filter, @diagram.root, team) == @is_possible(team)
   }
 
   is_possible
@@ -344,7 +347,7 @@ pub fn Divisions.fix(edit self, team: Team) {
   proof one_more_fixed(start, self, team, @fixed[earlier.size])
   if @count().is_zero() {
     @set_fixed(earlier)
-    prove @is_open == start.is_open
+    prove @filter.is_open == start.filter.is_open
     fail FixError.leaves_none
   }
 }
@@ -367,12 +370,12 @@ fn Divisions.set_fixed(edit self, take fixed: List<Team>) {
   teams = @diagram.teams
   for id in 0..teams.count() {
     members = teams.members(id)
-    @is_open[id] = fixed.all(team => {
+    @filter.is_open[id] = fixed.all(team => {
       is_same = team.project == teams.project(id) and team.members == members
       is_same or not members.any(pupil => team.members.has(pupil))
     })
   }
 
   @fixed = fixed
-  @counts.recount(@diagram.nodes, @is_open)
+  @counts.recount(@diagram.nodes, @filter)
 }

@@ -1,5 +1,6 @@
 // What a diagram means, for the claims about it. None of this is compiled.
 import ./diagram { Node, complete, is_ordered, starts_from, terminal_count }
+import ./filter { Filter }
 import ./team_list { TeamId }
 
 // The teams where a path goes high, on its way from some node to `complete`.
@@ -20,26 +21,33 @@ pub spec fn is_all_open(ending: [TeamId], is_open: [Bool]) -> Bool {
   every team in ending { team < is_open.size and is_open[team] }
 }
 
-// The endings in which every team is open.
-pub spec fn open_endings(nodes: [Node], is_open: [Bool], id: Int) -> List<Ending> {
-  endings(nodes, id).filter(ending => is_all_open(ending, is_open))
+// Lists a node's endings that take only open edges, in the same order.
+pub spec fn open_endings(nodes: [Node], filter: Filter, id: Int) -> List<Ending> {
+  decreases max(id, 0)
+
+  if id == complete { return [[]] }
+  if not terminal_count <= id < nodes.size { return [] }
+  node = filter.applied(nodes, id)
+  if node.low >= id or node.high >= id { return [] }
+  open_endings(nodes, filter, node.high).map(rest => [node.team] + rest)
+    + open_endings(nodes, filter, node.low)
 }
 
-// Closing a team takes away the endings on its nodes' high edges.
-pub proof fn open_endings_of_node(nodes: [Node], is_open: [Bool], id: Int) {
-  require terminal_count <= id < nodes.size, nodes[id].low < id, nodes[id].high < id
-  require nodes[id].team < is_open.size
+// With no cuts, the open endings are those in which every team is open.
+pub proof fn uncut_endings(nodes: [Node], filter: Filter, id: Int) {
+  require is_ordered(nodes, filter.is_open.size), 0 <= id < nodes.size
+  require every cut in filter.cuts { cut == :neither }
+  decreases id
 
-  spec node = nodes[id]
-  claim open_endings(nodes, is_open, id)
-    == if is_open[node.team] {
-      open_endings(nodes, is_open, node.high).map(rest => [node.team] + rest)
-        + open_endings(nodes, is_open, node.low)
-    } else {
-      open_endings(nodes, is_open, node.low)
-    }
+  claim open_endings(nodes, filter, id)
+    == endings(nodes, id).filter(ending => is_all_open(ending, filter.is_open))
 
-  open_with_team(endings(nodes, node.high), is_open, node.team)
+  if id >= terminal_count {
+    node = nodes[id]
+    uncut_endings(nodes, filter, node.high)
+    uncut_endings(nodes, filter, node.low)
+    open_with_team(endings(nodes, node.high), filter.is_open, node.team)
+  }
 }
 
 proof fn open_with_team(rests: [Ending], is_open: [Bool], team: TeamId) {
@@ -68,64 +76,74 @@ pub proof fn endings_rise(nodes: [Node], team_count: Int, id: Int, first: Int) {
   }
 }
 
-// Of any two endings, the earlier has a team that the later doesn't.
-pub proof fn open_endings_differ(
-  nodes: [Node],
-  is_open: [Bool],
-  id: Int,
-  earlier: Int,
-  later: Int,
-) {
-  spec all = open_endings(nodes, is_open, id)
+// The same goes for an open one.
+pub proof fn open_endings_rise(nodes: [Node], filter: Filter, id: Int, first: Int) {
+  require is_ordered(nodes, filter.is_open.size), starts_from(nodes, id, first)
+  decreases id
+  claim every ending in open_endings(nodes, filter, id) {
+    every team in ending { first <= team < filter.is_open.size }
+  }
 
-  require is_ordered(nodes, is_open.size), 0 <= id < nodes.size, 0 <= earlier < later < all.size
+  if id >= terminal_count {
+    node = filter.applied(nodes, id)
+    open_endings_rise(nodes, filter, node.high, node.team + 1)
+    open_endings_rise(nodes, filter, node.low, node.team + 1)
+  }
+}
+
+// Of any two endings, the earlier has a team that the later doesn't.
+pub proof fn open_endings_differ(nodes: [Node], filter: Filter, id: Int, earlier: Int, later: Int) {
+  spec all = open_endings(nodes, filter, id)
+
+  require is_ordered(nodes, filter.is_open.size),
+    0 <= id < nodes.size,
+    0 <= earlier < later < all.size
   decreases id
 
   claim any team in all[earlier] { not all[later].has(team) }
 
-  node = nodes[id]
-  open_endings_of_node(nodes, is_open, id)
-  highs = open_endings(nodes, is_open, node.high)
-  lows = open_endings(nodes, is_open, node.low)
-  with_team = if is_open[node.team] { highs.size } else { 0 }
+  node = filter.applied(nodes, id)
+  highs = open_endings(nodes, filter, node.high)
+  lows = open_endings(nodes, filter, node.low)
+  with_team = highs.size
   if later < with_team {
-    open_endings_differ(nodes, is_open, node.high, earlier, later)
-    endings_rise(nodes, is_open.size, node.high, node.team + 1)
+    open_endings_differ(nodes, filter, node.high, earlier, later)
+    open_endings_rise(nodes, filter, node.high, node.team + 1)
   } else if earlier < with_team {
+    open_endings_rise(nodes, filter, node.low, node.team + 1)
     prove all[earlier][0] == node.team and all[later] == lows[later - with_team]
   } else {
-    open_endings_differ(nodes, is_open, node.low, earlier - with_team, later - with_team)
+    open_endings_differ(nodes, filter, node.low, earlier - with_team, later - with_team)
   }
 }
 
 pub spec fn includes(ids: [u32], wanted: Int) -> Bool { ids.any(id => id == wanted) }
 
 // Some open ending below this node has the team.
-pub spec fn is_used(nodes: [Node], is_open: [Bool], id: Int, team: Int) -> Bool {
+pub spec fn is_used(nodes: [Node], filter: Filter, id: Int, team: Int) -> Bool {
   opaque
-  any ending in open_endings(nodes, is_open, id) { includes(ending, team) }
+  any ending in open_endings(nodes, filter, id) { includes(ending, team) }
 }
 
 // A node uses its children's teams, and its own if there's an ending below its high edge.
-pub spec fn follows_children(nodes: [Node], is_open: [Bool], id: Int, team: Int) -> Bool {
-  node = nodes.get(id) else return false
-  is_own = team == node.team and open_endings(nodes, is_open, node.high).size > 0
-  by_high = is_open.get(node.team) == true and (is_own or is_used(nodes, is_open, node.high, team))
-  is_used(nodes, is_open, id, team) == (by_high or is_used(nodes, is_open, node.low, team))
+pub spec fn follows_children(nodes: [Node], filter: Filter, id: Int, team: Int) -> Bool {
+  node = filter.applied(nodes, id)
+  is_own = team == node.team and open_endings(nodes, filter, node.high).size > 0
+  by_high = is_own or is_used(nodes, filter, node.high, team)
+  is_used(nodes, filter, id, team) == (by_high or is_used(nodes, filter, node.low, team))
 }
 
-pub proof fn uses_of_node(nodes: [Node], is_open: [Bool], id: Int, team: Int) {
-  require is_ordered(nodes, is_open.size), terminal_count <= id < nodes.size
-  claim follows_children(nodes, is_open, id, team)
+pub proof fn uses_of_node(nodes: [Node], filter: Filter, id: Int, team: Int) {
+  require is_ordered(nodes, filter.is_open.size), terminal_count <= id < nodes.size
+  claim follows_children(nodes, filter, id, team)
 
-  node = nodes[id]
-  highs = open_endings(nodes, is_open, node.high)
-  open_endings_of_node(nodes, is_open, id)
+  node = filter.applied(nodes, id)
+  highs = open_endings(nodes, filter, node.high)
   with_team = highs.map(rest => [node.team] + rest)
   prove every i, rest in highs {
     includes(with_team[i], team) == (team == node.team or includes(rest, team))
   }
 
-  prove (is_used(nodes, is_open, node.high, team) or (team == node.team and highs.size > 0))
+  prove (is_used(nodes, filter, node.high, team) or (team == node.team and highs.size > 0))
     == any ending in with_team { includes(ending, team) }
 }

@@ -80,7 +80,7 @@ proof fn has_team_or_a_rival(divisions: Divisions, division: Ending, fixed: Team
 
 proof fn open_means_fixed(divisions: Divisions, division: Ending) {
   require divisions.places_everyone_once(), divisions.all().has(division)
-  claim is_all_open(division, divisions.is_open)
+  claim is_all_open(division, divisions.filter.is_open)
     == every team in divisions.fixed { divisions.has_team(division, team) }
 
   diagram = divisions.diagram
@@ -102,8 +102,8 @@ proof fn one_more_fixed(before: Divisions, after: Divisions, team: Team, sorted:
 
   if before.places_everyone_once() {
     prove every division in before.all() {
-      is_all_open(division, after.is_open)
-        == (is_all_open(division, before.is_open) and before.has_team(division, team))
+      is_all_open(division, after.filter.is_open)
+        == (is_all_open(division, before.filter.is_open) and before.has_team(division, team))
     } by {
       open_means_fixed(after, division)
 
@@ -112,9 +112,9 @@ proof fn one_more_fixed(before: Divisions, after: Divisions, team: Team, sorted:
 
     filter_twice(
       before.all(),
-      division => is_all_open(division, before.is_open),
+      division => is_all_open(division, before.filter.is_open),
       division => before.has_team(division, team),
-      division => is_all_open(division, after.is_open),
+      division => is_all_open(division, after.filter.is_open),
     )
   }
 }
