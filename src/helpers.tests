@@ -1,9 +1,11 @@
 import ./budget { Budget, max_limit }
 import ./class_file
-import ./diagram { Diagram }
+import ./diagram { Diagram, Node, complete, dead_end }
+import ./filter { Filter }
 import ./model { ModelTeam }
 import ./plan { Plan }
 import ./rules { Team }
+import ./team_list { TeamId }
 
 // Every way to end a line that Unicode has (UAX #14).
 pub const line_endings: List<Text> = [
@@ -31,6 +33,15 @@ pub fn plan_for(file: Str) -> Plan {
 pub fn diagram_for(file: Str) -> Diagram {
   var budget = ample_budget()
   Diagram.new(class_file.parse(file), edit budget)
+}
+
+// Returns the teams on each open path from a node, in the order of their numbers.
+pub fn open_paths(nodes: [Node], filter: Filter, id: Int) -> List<List<TeamId>> {
+  if id == dead_end { return [] }
+  if id == complete { return [[]] }
+  node = filter.apply(nodes, id)
+  open_paths(nodes, filter, node.high).map(rest => [node.team] + rest)
+    + open_paths(nodes, filter, node.low)
 }
 
 // Returns a class file in which pupils s0, s1 and so on all want the one project, Art.
