@@ -42,6 +42,29 @@ pub fn random_class(seed: Int, most_pupils: Int = 7) -> ModelClass {
   class
 }
 
+// Three or four pupils rank up to 14 projects much alike. Most of those have one seat or can't get
+// a team, so the wishes that they get are far apart.
+pub fn crowded_class(seed: Int) -> ModelClass {
+  var rng = random.new(seed), class = ModelClass { projects: [], wishes: [], apart: [] }
+  for _ in 0..6 + rng.below(9) {
+    size = [1, 1, 2, 5, 5][rng.below(5)]
+    most_teams = [0, 1, 1, 1, 1, 2][rng.below(6)]
+    class.projects.push(ModelProject {
+      least_size: size,
+      most_size: size,
+      team_count: (0, most_teams),
+    })
+  }
+
+  for _ in 0..3 + rng.below(2) {
+    var wanted = List.filled_by(class.projects.size, id => id)
+    for _ in 0..rng.below(3) { wanted.swap(rng.below(wanted.size), rng.below(wanted.size)) }
+    class.wishes.push(wanted.first_items(max(wanted.size - rng.below(6), 1)))
+  }
+
+  class
+}
+
 // Projects are called P0, P1 and so on, and pupils s0, s1 and so on.
 pub fn ModelClass.file(self) -> Text {
   var text = ""
@@ -93,6 +116,28 @@ pub fn ModelClass.divisions(self) -> List<ModelDivision> {
   var found = List<ModelDivision>(), teams = List<ModelTeam>()
   @seat(0, edit teams, edit found)
   found.sorted()
+}
+
+// Returns those of the divisions that none of them beats.
+pub fn ModelClass.best(self, divisions: [ModelDivision]) -> List<ModelDivision> {
+  // The highest wish number comes first, so one division beats another if its list is less.
+  lists = divisions.map(division => {
+    List.filled_by(@projects.size, lower => @pupils_getting(division, @projects.size - lower))
+  })
+
+  least = lists.min() else return []
+  var best = List<ModelDivision>()
+  for position, division in divisions {
+    if lists[position] == least { best.push(division) }
+  }
+
+  best
+}
+
+pub fn ModelClass.pupils_getting(self, division: ModelDivision, wish: Int) -> Int {
+  division.sum(((project, members)) => {
+    members.count(member => @wish_number(@wishes[member], project) == wish)
+  })
 }
 
 // Each pupil in turn joins a team or starts one.
@@ -147,4 +192,31 @@ test "random classes have no divisions, a few and many" {
   expect counts.count(n => n == 0) >= 10
   expect counts.count(n => 1 <= n < 20) >= 20
   expect counts.count(n => n >= 20) >= 20
+}
+
+test "in the model, any number of second wishes is better than one third" {
+  seat = ModelProject { least_size: 1, most_size: 1, team_count: (1, 1) }
+  pair = ModelProject { least_size: 2, most_size: 2, team_count: none }
+  class = ModelClass {
+    projects: [seat, seat, seat, seat, pair],
+    wishes: [[0, 1], [1, 2], [2, 3], [0, 4, 3]],
+    apart: [],
+  }
+
+  expect class.divisions().size == 2
+  expect class.best(class.divisions()) == [[(0, [3]), (1, [0]), (2, [1]), (3, [2])]]
+}
+
+test "crowded classes have ties for the best, and best divisions that give a late wish" {
+  var ties = 0, late = 0
+  for seed in 0..40 {
+    class = crowded_class(seed)
+    best = class.best(class.divisions())
+    ties += Int(best.size > 1)
+    late += Int(
+      best.any(division => [5, 6, 7, 8].any(wish => class.pupils_getting(division, wish) > 0))
+    )
+  }
+
+  expect ties >= 10 and late >= 5
 }
