@@ -57,6 +57,10 @@ pub inline fn Counts.is_zero(self, id: NodeId) -> Bool {
   limbs.all(limb => limb == 0)
 }
 
+// Lends out a word for each node, so that other work needs no table of its own. The counts are
+// wrong from then on, until `recount`.
+pub fn Counts.scratch(self) -> edit [u64] { @limbs[..@limbs.size / @width] }
+
 // No edge may be open now that wasn't at first. Then no count is larger than it was, so they all
 // fit.
 pub fn Counts.recount(edit self, nodes: [Node], filter: Filter) {

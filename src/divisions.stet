@@ -2,9 +2,11 @@
 //
 // A division places each pupil once, so it has a given team exactly when it has no other team with
 // any of those pupils. Fixing a team therefore just closes the high edges of its rivals' nodes.
+// While best is on, the edges that only lead to worse divisions are closed as well.
 part proofs/fixing
 
 import big { Nat }
+import ./best { Grants, keep_best }
 import ./budget { Budget, MemoryLimit, share_for_tables }
 import ./class { Class, PupilId }
 import ./counts { Counts }
@@ -17,17 +19,19 @@ import ./filter { Filter }
 import ./rules { Team, TeamFault, is_same_team, times_placed }
 import ./team_list { TeamId }
 
-// The most memory that a question needs: a flag for each node, and for each team two flags, an id
-// and room to sort it. It's set aside at the start, so that a class that's accepted can be asked
-// anything.
-const question_bytes_per_node = 1
+// The most memory that a question needs: a flag and a cut for each node, and for each team two
+// flags, an id and room to sort it. Choosing the best puts a weight in place of that id. It's all
+// set aside at the start, so that a class that's accepted can be asked anything.
+const question_bytes_per_node = 2
 const question_bytes_per_team = 10
 
 pub type Divisions {
   pub readonly class: Class,
   diagram: Diagram,
   pub readonly fixed: List<Team> = [],
-  // This closes each team that would take a pupil away from a fixed one.
+  // How many pupils get each wish in every remaining division, or none while best is off.
+  pub readonly best_grants: Grants? = none,
+  // This closes each team that would take a pupil away from a fixed one, and has the cuts for best.
   filter: Filter,
   counts: Counts,
 }
@@ -36,7 +40,7 @@ pub type Divisions {
   claim every id, is_open in @filter.is_open {
     is_open == has_no_rival(@diagram.teams.listed(id), @fixed)
   }
-  claim @filter.cuts.is_empty()
+  claim if @best_grants is none { @filter.cuts.is_empty() }
   claim @counts.are_exact(@diagram.nodes, @filter)
   claim every method {
     identical(@class, old @class) and identical(@diagram, old @diagram)
@@ -102,6 +106,8 @@ pub fn Divisions.new(take class: Class, limit: MemoryLimit) -> Divisions {
   proof uncut_endings(diagram.nodes, filter, diagram.root)
   Divisions { class, diagram, filter, counts }
 }
+
+pub fn Divisions.is_best_on(self) -> Bool { @best_grants is not none }
 
 pub fn Divisions.count(self) -> Nat {
   claim result.value() == @remaining().size
@@ -315,7 +321,8 @@ fn Divisions.possible_teams(self) -> List<Bool> {
   is_possible
 }
 
-// Keeps just the divisions that have this team. If there are none, it fails and changes nothing.
+// Keeps just the divisions that have this team, and chooses the best afresh if that's on. If none
+// has it and every fixed team, best or not, it fails and changes nothing.
 pub fn Divisions.fix(edit self, team: Team) {
   spec with_team = (old self).remaining().filter(ending => (old self).has_team(ending, team))
   spec is_free = every other in old @fixed {
@@ -343,10 +350,10 @@ pub fn Divisions.fix(edit self, team: Team) {
   spec start = self
   earlier = @fixed
   sorted = Team { ..team, members: team.members.sorted() }
-  @set_fixed(earlier + [sorted])
+  @narrow(earlier + [sorted], @is_best_on())
   proof one_more_fixed(start, self, team, @fixed[earlier.size])
   if @count().is_zero() {
-    @set_fixed(earlier)
+    @narrow(earlier, @is_best_on())
     prove @filter.is_open == start.filter.is_open
     fail FixError.leaves_none
   }
@@ -360,12 +367,20 @@ pub fn Divisions.unfix(edit self, pupil: PupilId) {
   }
 
   position = @fixed.find_where(team => team.members.has(pupil)) else fail FixError.not_fixed(pupil)
-  @set_fixed(@fixed[..position] + @fixed[position + 1..])
+  @narrow(@fixed[..position] + @fixed[position + 1..], @is_best_on())
 }
 
-fn Divisions.set_fixed(edit self, take fixed: List<Team>) {
+// While this is on, only the best remain, of the divisions that have every fixed team.
+pub fn Divisions.set_best(edit self, is_on: Bool) {
+  claim @is_best_on() == is_on and @fixed == old @fixed
+
+  @narrow(@fixed, is_on)
+}
+
+// Works out what remains from scratch, so that earlier questions leave no trace.
+fn Divisions.narrow(edit self, take fixed: List<Team>, is_best_on: Bool) {
   proved require every team in fixed { can_be_fixed(team, @class.pupils.size) }
-  claim @fixed == fixed
+  claim @fixed == fixed and @is_best_on() == is_best_on
 
   teams = @diagram.teams
   for id in 0..teams.count() {
@@ -377,5 +392,12 @@ fn Divisions.set_fixed(edit self, take fixed: List<Team>) {
   }
 
   @fixed = fixed
+  @filter.cuts.clear()
+  @best_grants = if is_best_on {
+    keep_best(@class, @diagram, edit @filter, edit @counts.scratch())
+  } else {
+    none
+  }
+
   @counts.recount(@diagram.nodes, @filter)
 }

@@ -2,14 +2,16 @@ import random
 import ./budget { TooComplex, max_limit }
 import ./class_file
 import ./helpers { ample_budget, as_model, two_ways_each }
-import ./model { ModelClass, ModelDivision, ModelTeam, random_class }
+import ./model { ModelClass, ModelDivision, ModelTeam, crowded_class, random_class }
 
 fn divisions_of(file: Str) -> Divisions { Divisions.new(class_file.parse(file), max_limit) }
 
 // Returns the division at each index, sorted.
-fn Divisions.list(self) -> List<ModelDivision> {
+fn Divisions.list(self) -> List<ModelDivision> { @numbered().sorted() }
+
+fn Divisions.numbered(self) -> List<ModelDivision> {
   count = @count().to_u64() else panic("these classes are small")
-  List.filled_by(Int(count), index => @at(Nat.from_u64(u64(index))).map(as_model)).sorted()
+  List.filled_by(Int(count), index => @at(Nat.from_u64(u64(index))).map(as_model))
 }
 
 test "under any memory limit, a class is refused or counted in full" {
@@ -36,9 +38,9 @@ test "a class is only accepted if there's room to ask it anything" {
   diagram = Diagram.new(class, edit budget)
   expect diagram.nodes.size == 602 and diagram.teams.count() == 600
 
-  // A node has a count of five limbs and a flag, and each two pupils have a flag as partners. Under
-  // a limit this low, the tables get half.
-  needed = budget.used + 602 * (5 * 8 + 1) + 600 * question_bytes_per_team + 300 * 300
+  // A node has a count of five limbs, a flag and a cut, and each two pupils have a flag as
+  // partners. Under a limit this low, the tables get half.
+  needed = budget.used + 602 * (5 * 8 + 2) + 600 * question_bytes_per_team + 300 * 300
   expect Divisions.new(class, 2 * needed) succeeds
   expect Divisions.new(class, 2 * (needed - 1)) fails TooComplex {}
 }
@@ -68,10 +70,25 @@ fn Divisions.teams(self, only_possible: Bool) -> List<ModelTeam> {
 
 test "after any fixing and unfixing, the divisions with every fixed team remain" {
   seed = each(0..200)
-  class = random_class(seed)
+  expect_model_answers(random_class(seed), seed, may_ask_best: false)
+}
+
+test "while best is on, the best of those remain, and it makes no difference to a fix" {
+  seed = each(0..200)
+  class = if seed % 4 == 0 { crowded_class(seed) } else { random_class(seed) }
+  expect_model_answers(class, seed, may_ask_best: true)
+}
+
+fn expect_model_answers(class: ModelClass, seed: Int, may_ask_best: Bool) {
   (allowed, all) = (class.teams(), class.divisions())
   var divisions = divisions_of(class.file()), fixed = List<ModelTeam>(), rng = random.new(seed)
+  var is_best_on = false
   for _ in 0..8 {
+    if may_ask_best and rng.chance(0.5) {
+      is_best_on = rng.chance(0.7)
+      divisions.set_best(is_best_on)
+    }
+
     team = rng.choice(allowed) else return
     if rng.chance(0.75) {
       if all.any(division => (fixed + [team]).all(wanted => division.has(wanted)))
@@ -88,8 +105,17 @@ test "after any fixing and unfixing, the divisions with every fixed team remain"
       expect divisions.unfix(u32(team.1[0])) fails :not_fixed(_)
     }
 
-    remaining = all.filter(division => fixed.all(wanted => division.has(wanted)))
-    expect divisions.list() == remaining
+    eligible = all.filter(division => fixed.all(wanted => division.has(wanted)))
+    remaining = if is_best_on { class.best(eligible) } else { eligible }
+    expect divisions.list() == remaining and divisions.is_best_on() == is_best_on
+    if divisions.best_grants is some(grants) and remaining.first() is some(division) {
+      expect grants == List.filled_by(grants.size, at => class.pupils_getting(division, at + 1))
+    }
+
+    // A run that goes straight here numbers them alike, in the order that they have with best off.
+    var direct = divisions_of(class.file())
+    for wanted in fixed.reversed() { direct.fix(from_model(wanted)) }
+    expect divisions.numbered() == direct.numbered().filter(division => remaining.has(division))
 
     possible = allowed.filter(candidate => remaining.any(division => division.has(candidate)))
     expect divisions.teams(only_possible: true) == possible
@@ -108,6 +134,23 @@ test "fixing a team halves a count of several limbs, and unfixing restores it" {
   expect divisions.count() == Nat.from_u64(2).pow(127)
   divisions.unfix(70)
   expect divisions.count() == Nat.from_u64(2).pow(128)
+}
+
+test "the best can have a count of several limbs, and best off restores the whole count" {
+  // Each of 50 groups of four can pair off in three ways, or have some of them work alone.
+  var file = "project Alone size 1\n"
+  for group in 0..50 {
+    file.add("project P{group} size 2\n")
+    for id in 0..4 { file.add("pupil s{group}-{id} wants P{group} Alone\n") }
+  }
+
+  var divisions = divisions_of(file)
+  divisions.set_best(true)
+  expect divisions.count() == Nat.from_u64(3).pow(50) and divisions.best_grants == [200, 0]
+  divisions.fix(Team { project: 0, members: [70] })
+  expect divisions.count() == Nat.from_u64(3).pow(50) and divisions.best_grants == [198, 2]
+  divisions.set_best(false)
+  expect divisions.count() == Nat.from_u64(10).pow(49).mul(Nat.from_u64(4))
 }
 
 // Returns the class's file, with a few closed projects among its own, and random wishes for them.
