@@ -26,6 +26,13 @@ pub data Pupil {
   apart_from: List<PupilId> = [],
 }
 
+// Returns 1 for the pupil's first wish, and so on.
+pub fn Pupil.wish_number(self, project: ProjectId) -> Size {
+  claim @projects.get(result - 1) == project
+
+  1 + (@projects.find(project) else panic("the pupil has signed up for the project"))
+}
+
 pub const all_wishes = Size.max_items()
 
 pub type Class {

@@ -15,6 +15,10 @@ const help = """
   draw                  one of the remaining divisions, each as likely as any other
   fix PROJECT PUPIL...  keep only the divisions that have this team, and number them afresh
   unfix PUPIL           release the fixed team that this pupil is in
+  best                  keep only the divisions that meet the pupils' wishes best
+  best off              go back to all the divisions that have the fixed teams
+
+  To use only each pupil's first N wishes, start the program with --wishes N.
   """
 
 pub type QuestionError =
@@ -43,6 +47,7 @@ pub fn Session.answer(edit self, question: Str) {
   claim if fails { Console.print never called }
   claim if fails {
     @divisions.fixed == old @divisions.fixed
+      and @divisions.is_best_on() == (old @divisions).is_best_on()
       and @divisions.remaining() == (old @divisions).remaining()
   }
 
@@ -58,6 +63,8 @@ pub fn Session.answer(edit self, question: Str) {
     ["draw"] => @draw()
     ["fix", project, _, ..] => @fix(project, words[2..])
     ["unfix", pupil] => @unfix(pupil)
+    ["best"] => @set_best(true)
+    ["best", "off"] => @set_best(false)
     else => fail QuestionError.unknown_question
   }
 }
@@ -65,6 +72,11 @@ pub fn Session.answer(edit self, question: Str) {
 fn Session.print_count(self) {
   count = @divisions.count()
   Console.print(if count == Nat.from_u64(1) { "1 division" } else { "{count} divisions" })
+  grants = @divisions.best_grants else return
+  for position, pupils in grants {
+    if pupils == 0 { continue }
+    Console.print("  wish {position + 1}: {pupils} {if pupils == 1 { "pupil" } else { "pupils" }}")
+  }
 }
 
 fn Session.print_partners(self, names: [Str]) {
@@ -83,7 +95,7 @@ fn Session.print_partners(self, names: [Str]) {
 fn Session.print_teams(self, only_possible: Bool) {
   var count = 0
   @divisions.each_team(only_possible, team => {
-    Console.print(@describe(team))
+    Console.print(@describe(team, marks_wishes: false))
     count += 1
   })
 
@@ -122,7 +134,9 @@ fn Session.draw(edit self) {
 fn Session.print_division(self, index: Nat) {
   teams = @divisions.at(index)
   Console.print("Division {index.add(Nat.from_u64(1))} of {@divisions.count()}")
-  for team in teams { Console.print("  {@describe(team)}") }
+  for team in teams {
+    Console.print("  {@describe(team, marks_wishes: @divisions.is_best_on())}")
+  }
 }
 
 fn Session.fix(edit self, project: Str, pupils: [Str]) {
@@ -135,6 +149,11 @@ fn Session.fix(edit self, project: Str, pupils: [Str]) {
 fn Session.unfix(edit self, name: Str) {
   pupil = @divisions.class.find_pupil(name)
   @divisions.unfix(pupil) catch e { fail QuestionError.refused_change(@explain(e)) }
+  @print_count()
+}
+
+fn Session.set_best(edit self, is_on: Bool) {
+  @divisions.set_best(is_on)
   @print_count()
 }
 
@@ -152,8 +171,17 @@ fn Session.explain(self, refusal: FixError) -> Text {
   }
 }
 
-fn Session.describe(self, team: Team) -> Text {
-  "{@divisions.class.projects[team.project].name}: {@names(team.members)}"
+fn Session.describe(self, team: Team, marks_wishes: Bool) -> Text {
+  class = @divisions.class
+  var line = "{class.projects[team.project].name}:"
+  for member in team.members {
+    line.add(" {@name(member)}")
+    if not marks_wishes { continue }
+    wish = class.pupils[member].wish_number(team.project)
+    if wish > 1 { line.add(" ({wish})") }
+  }
+
+  line
 }
 
 fn Session.names(self, pupils: [PupilId]) -> Text { pupils.map(pupil => @name(pupil)).join(" ") }
