@@ -12,7 +12,7 @@ from peak import MIB, fits, write
 from tool import class_file
 
 # Some of these classes have no division to draw.
-QUESTIONS = ["count", "partners s0", "teams all"]
+QUESTIONS = ["count", "partners s0", "best", "teams all"]
 
 
 def separate_groups(rng):

@@ -3,7 +3,7 @@
 from collections import Counter
 from math import comb, factorial
 
-from classes import EVEN_WISHES
+from classes import EVEN_WISHES, TWENTY_EIGHT
 from tool import ask, check, class_file
 
 
@@ -81,3 +81,30 @@ check(ask(class_file(["size 1"] * 3, [[0, 1, 2]] * 1000), "count"), counts(3**10
 # The first has too many teams for the default limit, and the second too many states.
 check(ask(class_file(["size 10"], [[0]] * 60), "count"), (3, []))
 check(ask(class_file(["size 4"], [[0]] * 32), "count"), (3, []))
+
+# This class is too complex with its third wishes, but has no need of them.
+wishes = "542 124 123 521 431 651 453 203 625 142 041 530 251 150 "
+wishes += "316 420 126 024 256 321 310 032 045 652 145 536 326 640"
+text = class_file(["size 3-5 teams 1"] * 7, wishes.split(), [(16, 18), (2, 9), (11, 19), (15, 16)])
+check(ask(text, "count", "--memory", "64M"), (3, []))
+check(
+    ask(text, "count", "best", "--wishes", "2", "--memory", "64M"),
+    (0, ["2221654 divisions", "2 divisions", "  wish 1: 27 pupils", "  wish 2: 1 pupil"]),
+)
+
+check(
+    ask(TWENTY_EIGHT, "best", "best off", "--memory", "336M"),
+    (0, ["7000 divisions", "  wish 1: 28 pupils", "477525117060 divisions"]),
+)
+
+# Sixty pupils need every wish number up to 60, which no one machine word could rank.
+wishes = [[*range(61, 61 + s), s, s + 1] for s in range(60)]
+text = class_file(["size 1 teams 0-1"] * 61 + ["size 61"] * 60, wishes)
+check(ask(text, "best"), (0, ["1 division"] + [f"  wish {n + 1}: 1 pupil" for n in range(60)]))
+
+# Millions of nodes and 2,000 wishes each are quick, since only the first two wishes are needed.
+text = class_file(["size 1 teams 0-4"] * 2000, [range(2000)] * 8)
+check(
+    ask(text, "best", seconds=30),
+    (0, [f"{comb(8, 4)} divisions", "  wish 1: 4 pupils", "  wish 2: 4 pupils"]),
+)

@@ -34,7 +34,7 @@ def run_within(name, limit, questions=(), script=b""):
     return run
 
 
-def fits(name, limit, questions=("count", "partners s0", "draw", "teams all")):
+def fits(name, limit, questions=("count", "partners s0", "draw", "best", "draw", "teams all")):
     """Returns whether the class is accepted. Either way, the program has to stay in the limit."""
     run = run_within(name, limit, questions)
     if run.returncode != 0:

@@ -1,7 +1,7 @@
 #!/usr/bin/env python3
 """Compares the built program with a plain recursive count, on random classes of 8 to 120 pupils
 that have pairs to keep apart and limits on their numbers of teams. A division that the search
-missed, or counted twice, would show here."""
+missed, or counted twice, would show here. So would one that best wrongly kept or left out."""
 import random
 from collections import namedtuple
 from functools import cache
@@ -12,6 +12,11 @@ from tool import ask, check, class_file
 # Both are ranges, and team_counts is None if there's no limit.
 Project = namedtuple("Project", "sizes team_counts")
 Class = namedtuple("Class", "projects wishes apart")
+
+# How many divisions remain, the teams that are in any of them, and what each division costs.
+Remaining = namedtuple("Remaining", "count teams cost")
+
+BASE = 1000  # This is more than any class has pupils.
 
 
 def allowed_teams(group):
@@ -26,37 +31,74 @@ def allowed_teams(group):
     ]
 
 
+def wish_number(group, pupil, project):
+    ranked = [p for p in group.wishes[pupil] if group.projects[p].team_counts != range(1)]
+    return ranked.index(project) + 1
+
+
 def solve(group, fixed):
-    """Returns how many divisions have all the fixed teams, and the teams that are in any of them.
-    The first pupil who is left tries each of their teams."""
+    """Returns what remains with best off, and with it on. The first pupil who is left tries each of
+    their teams."""
     led_by = [[] for _ in group.wishes]
     for team in allowed_teams(group):
         led_by[min(team[1])].append(team)
-    used = set()
 
-    def count(left, tallies):
+    # Each state has its ways to go on, which are a team and an earlier state. State 0 is the end.
+    ways = [[]]
+
+    @cache
+    def wanted_by(pupils):
+        return {p for s in pupils for p in group.wishes[s]}
+
+    def state(left, tallies):
+        """Returns None if the pupils who are left can't be placed."""
         # Once nobody who is left wants a project, its tally is checked and forgotten.
-        wanted = {p for s in left for p in group.wishes[s]}
+        wanted = wanted_by(left)
         for p, tally in tallies:
             if p not in wanted and tally not in group.projects[p].team_counts:
-                return 0
-        return place(left, tuple((p, n) for p, n in tallies if p in wanted)) if left else 1
+                return None
+        return place(left, tuple((p, n) for p, n in tallies if p in wanted)) if left else 0
 
     @cache
     def place(left, tallies):
-        total = 0
-        for project, members in led_by[min(left)]:
-            if members <= left:
-                endings = count(left - members, tuple((p, n + (p == project)) for p, n in tallies))
-                total += endings
-                if endings:
-                    used.add((project, members))
-        return total
+        found = []
+        for team in led_by[min(left)]:
+            if team[1] <= left:
+                rest = state(left - team[1], [(p, n + (p == team[0])) for p, n in tallies])
+                if rest is not None:
+                    found.append((team, rest))
+        ways.append(found)
+        return len(ways) - 1 if found else None
 
     left = frozenset(range(len(group.wishes))).difference(*(members for _, members in fixed))
     limited = [p for p, project in enumerate(group.projects) if project.team_counts is not None]
-    total = count(left, tuple((p, sum(team[0] == p for team in fixed)) for p in limited))
-    return total, used.union(fixed) if total else set()
+    start = state(left, [(p, sum(team[0] == p for team in fixed)) for p in limited])
+    if start is None:
+        return [Remaining(0, set(), 0)] * 2
+
+    # A cost has a digit for each wish number, which says how many pupils get it. So the best
+    # divisions are the cheapest. With best off, they all cost 0.
+    costs = {
+        (p, members): sum(BASE ** wish_number(group, s, p) for s in members)
+        for p, members in allowed_teams(group)
+    }
+    return [cheapest(ways, start, fixed, table) for table in [dict.fromkeys(costs, 0), costs]]
+
+
+def cheapest(ways, start, fixed, costs):
+    counts, least, kept = [1], [0], [[]]
+    for found in ways[1:]:
+        totals = [costs[team] + least[rest] for team, rest in found]
+        least.append(min(totals, default=0))
+        kept.append([way for way, total in zip(found, totals) if total == least[-1]])
+        counts.append(sum(counts[rest] for _, rest in kept[-1]))
+
+    teams, reached = set(fixed), {start}
+    for state in range(start, 0, -1):
+        for team, rest in kept[state] if state in reached else []:
+            teams.add(team)
+            reached.add(rest)
+    return Remaining(counts[start], teams, least[start] + sum(costs[team] for team in fixed))
 
 
 def random_project(rng):
@@ -97,7 +139,8 @@ def plural(number, noun):
 
 
 def compare(group, rng):
-    """Asks everything, fixes a team and asks again, a few times. Returns the class's count."""
+    """Asks everything with best on and off, fixes a team and asks again, a few times. Returns the
+    class's count."""
     # The file has the pupils in another order, so that the program has to find a good one itself.
     pupils = range(len(group.wishes))
     listed = rng.sample(pupils, len(pupils))
@@ -118,16 +161,26 @@ def compare(group, rng):
         lines = [f"P{p}: {names(members)}" for p, members in ordered]
         return lines + [plural(len(teams), "team")]
 
-    questions, expected = ["teams all", "count"], team_lines(allowed_teams(group))
-    fixed, totals = [], []
-    for _ in range(3):
-        total, teams = solve(group, fixed)
-        totals.append(total)
-        questions += ["teams", "partners"]
-        expected += [plural(total, "division"), *team_lines(teams)]
+    def answers(total, teams, cost):
+        """Returns what a count prints, and then teams and partners."""
+        lines = [plural(total, "division")]
+        for wish in range(1, len(group.projects) + 1):
+            if count := cost // BASE**wish % BASE:
+                lines.append(f"  wish {wish}: {plural(count, 'pupil')}")
+        lines += team_lines(teams)
         for s in listed:
             partners = set().union(*(members for _, members in teams if s in members)) - {s}
-            expected.append(f"{names([s])}: {names(partners) or '(nobody)'}")
+            lines.append(f"{names([s])}: {names(partners) or '(nobody)'}")
+        return lines
+
+    # Best is on at each fix, which mostly overrules it.
+    questions, expected = ["teams all", "best"], team_lines(allowed_teams(group))
+    fixed, totals, lists = [], [], ["teams", "partners"]
+    for _ in range(3):
+        (total, teams, _), best = solve(group, fixed)
+        totals.append(total)
+        questions += [*lists, "best off", *lists, "best", *lists]
+        expected += answers(*best) + answers(total, teams, 0) + answers(*best)
 
         choices = sorted(teams.difference(fixed), key=lambda team: (team[0], sorted(team[1])))
         if not choices or len(totals) == 3:
@@ -140,11 +193,13 @@ def compare(group, rng):
         check(line, expected_line, f"{text}{questions}")
 
     # Each division is checked as it's shown, so if these all differ, they're all that remain.
-    if 0 < total <= 1000:
-        fixes = [question for question in questions if question.startswith("fix")]
-        code, lines = ask(text, *fixes, *(f"show {n + 1}" for n in range(total)))
-        shown = {part.partition("\n")[2].strip() for part in "\n".join(lines).split("Division")[1:]}
-        check((code, len(shown)), (0, total), f"{text}{fixes}")
+    fixes = [question for question in questions if question.startswith("fix")]
+    for setup, count in [(fixes, total), (fixes + ["best"], best.count)]:
+        if 0 < count <= 1000:
+            code, lines = ask(text, *setup, *(f"show {n + 1}" for n in range(count)))
+            parts = "\n".join(lines).split("Division")[1:]
+            shown = {part.partition("\n")[2].strip() for part in parts}
+            check((code, len(shown)), (0, count), f"{text}{setup}")
 
     return totals[0]
 
