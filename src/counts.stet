@@ -59,7 +59,7 @@ pub inline fn Counts.is_zero(self, id: NodeId) -> Bool {
 
 // Lends out a word for each node, so that other work needs no table of its own. The counts are
 // wrong from then on, until `recount`.
-pub fn Counts.scratch(self) -> edit [u64] { @limbs[..@limbs.size / @width] }
+pub fn Counts.scratch(self, node_count: Size) -> edit [u64] { @limbs[..node_count] }
 
 // No edge may be open now that wasn't at first. Then no count is larger than it was, so they all
 // fit.

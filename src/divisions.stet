@@ -6,14 +6,14 @@
 part proofs/fixing
 
 import big { Nat }
-import ./best { Grants, keep_best }
+import ./best { Grants, best_of, has_grants, keep_best }
 import ./budget { Budget, MemoryLimit, share_for_tables }
 import ./class { Class, PupilId }
 import ./counts { Counts }
 import ./diagram { Diagram, complete, terminal_count }
 import ./endings {
-  Ending, endings, endings_rise, follows_children, includes, is_all_open, is_used, open_endings,
-  open_endings_differ, uncut_endings, uses_of_node,
+  Ending, endings, endings_rise, filter_twice, follows_children, includes, is_all_open, is_used,
+  open_endings, open_endings_differ, uncut_endings, uses_of_node,
 }
 import ./filter { Filter }
 import ./rules { Team, TeamFault, is_same_team, times_placed }
@@ -40,14 +40,31 @@ pub type Divisions {
   claim every id, is_open in @filter.is_open {
     is_open == has_no_rival(@diagram.teams.listed(id), @fixed)
   }
-  claim if @best_grants is none { @filter.cuts.is_empty() }
+  claim is_narrowed(@class, @diagram, @filter, @best_grants)
   claim @counts.are_exact(@diagram.nodes, @filter)
   claim every method {
     identical(@class, old @class) and identical(@diagram, old @diagram)
   }
 
+// The filter leaves the divisions whose teams are all open, or the best of those if there are
+// grants.
+spec fn is_narrowed(class: Class, diagram: Diagram, filter: Filter, best_grants: Grants?) -> Bool {
+  eligible =
+    endings(diagram.nodes, diagram.root).filter(ending => is_all_open(ending, filter.is_open))
+  remaining = open_endings(diagram.nodes, filter, diagram.root)
+  grants = best_grants else return remaining == eligible
+  remaining == best_of(class, diagram.teams, eligible)
+    and (remaining.size > 0) == (eligible.size > 0)
+    and every division in remaining { has_grants(class, diagram.teams, division, grants, 1) }
+}
+
 // Lists all the divisions in the diagram, whatever is fixed. Each is a list of teams' ids.
 pub spec fn Divisions.all(self) -> List<Ending> { endings(@diagram.nodes, @diagram.root) }
+
+// Lists the divisions that would remain with best off.
+pub spec fn Divisions.eligible(self) -> List<Ending> {
+  @all().filter(division => is_all_open(division, @filter.is_open))
+}
 
 // Lists the divisions that remain, in the order of their numbers.
 pub spec fn Divisions.remaining(self) -> List<Ending> {
@@ -65,14 +82,24 @@ pub spec fn Divisions.places_everyone_once(self) -> Bool {
   }
 }
 
-// After any fixing and unfixing, what remains is exactly the divisions that have every fixed team.
+// After any questions, what remains is exactly the divisions that have every fixed team, or with
+// best on, those of them that none of them beats. They keep the diagram's order, so their numbers
+// don't depend on the order of the questions either.
 pub proof fn remaining_have_the_fixed_teams(divisions: Divisions) {
-  require divisions.places_everyone_once()
-  claim divisions.remaining() == divisions.all().filter(division => {
+  spec with_fixed = divisions.all().filter(division => {
     every team in divisions.fixed { divisions.has_team(division, team) }
   })
 
-  uncut_endings(divisions.diagram.nodes, divisions.filter, divisions.diagram.root)
+  require divisions.places_everyone_once()
+
+  claim divisions.eligible() == with_fixed
+  claim divisions.remaining()
+    == if divisions.is_best_on() {
+      best_of(divisions.class, divisions.diagram.teams, with_fixed)
+    } else {
+      with_fixed
+    }
+
   prove every division in divisions.all() {
     is_all_open(division, divisions.filter.is_open)
       == every team in divisions.fixed { divisions.has_team(division, team) }
@@ -92,7 +119,7 @@ pub fn Divisions.new(take class: Class, limit: MemoryLimit) -> Divisions {
   // Once a table hasn't fitted, no other is begun. The counts come last, so none is partial.
   claim before Budget.spend(_, _) { Budget.spend never failed }
   claim if succeeds {
-    result.fixed.is_empty() and result.remaining() == result.all()
+    result.fixed.is_empty() and not result.is_best_on() and result.remaining() == result.all()
   }
 
   var budget = Budget.new(share_for_tables(limit))
@@ -324,15 +351,17 @@ fn Divisions.possible_teams(self) -> List<Bool> {
 // Keeps just the divisions that have this team, and chooses the best afresh if that's on. If none
 // has it and every fixed team, best or not, it fails and changes nothing.
 pub fn Divisions.fix(edit self, team: Team) {
-  spec with_team = (old self).remaining().filter(ending => (old self).has_team(ending, team))
+  spec with_team = (old self).eligible().filter(ending => (old self).has_team(ending, team))
   spec is_free = every other in old @fixed {
     every pupil in team.members { not other.members.has(pupil) }
   }
 
   claim if (old self).places_everyone_once() {
     succeeds == (rules.is_allowed(old @class, team) and is_free and with_team.size > 0)
-      and if succeeds { @remaining() == with_team }
+      and if succeeds { @eligible() == with_team }
   }
+
+  claim @is_best_on() == (old self).is_best_on()
 
   claim if succeeds {
     @fixed.last() is some(newest) and is_same_team(newest, team) and @fixed == old @fixed + [newest]
@@ -366,6 +395,8 @@ pub fn Divisions.unfix(edit self, pupil: PupilId) {
     none => fails and identical(self, old self)
   }
 
+  claim @is_best_on() == (old self).is_best_on()
+
   position = @fixed.find_where(team => team.members.has(pupil)) else fail FixError.not_fixed(pupil)
   @narrow(@fixed[..position] + @fixed[position + 1..], @is_best_on())
 }
@@ -393,8 +424,9 @@ fn Divisions.narrow(edit self, take fixed: List<Team>, is_best_on: Bool) {
 
   @fixed = fixed
   @filter.cuts.clear()
+  proof uncut_endings(@diagram.nodes, @filter, @diagram.root)
   @best_grants = if is_best_on {
-    keep_best(@class, @diagram, edit @filter, edit @counts.scratch())
+    keep_best(@class, @diagram, edit @filter, edit @counts.scratch(@diagram.nodes.size))
   } else {
     none
   }

@@ -50,6 +50,18 @@ pub proof fn uncut_endings(nodes: [Node], filter: Filter, id: Int) {
   }
 }
 
+pub proof fn same_edges_same_endings(nodes: [Node], one: Filter, other: Filter, id: Int) {
+  require every each in 0..nodes.size { one.applied(nodes, each) == other.applied(nodes, each) }
+  decreases max(id, 0)
+  claim open_endings(nodes, one, id) == open_endings(nodes, other, id)
+
+  node = one.applied(nodes, id)
+  if node.low < id and node.high < id {
+    same_edges_same_endings(nodes, one, other, node.low)
+    same_edges_same_endings(nodes, one, other, node.high)
+  }
+}
+
 proof fn open_with_team(rests: [Ending], is_open: [Bool], team: TeamId) {
   require team < is_open.size
   claim rests.map(rest => [team] + rest).filter(ending => is_all_open(ending, is_open))
@@ -146,4 +158,16 @@ pub proof fn uses_of_node(nodes: [Node], filter: Filter, id: Int, team: Int) {
 
   prove (is_used(nodes, filter, node.high, team) or (team == node.team and highs.size > 0))
     == any ending in with_team { includes(ending, team) }
+}
+
+pub proof fn filter_twice(
+  all: [Ending],
+  first: fn(Ending) -> Bool,
+  second: fn(Ending) -> Bool,
+  both: fn(Ending) -> Bool,
+) {
+  require every ending in all { both(ending) == (first(ending) and second(ending)) }
+  claim all.filter(both) == all.filter(first).filter(second)
+
+  if all.size > 0 { filter_twice(all[..all.size - 1], first, second, both) }
 }

@@ -97,7 +97,7 @@ proof fn one_more_fixed(before: Divisions, after: Divisions, team: Team, sorted:
   require identical(after.class, before.class), identical(after.diagram, before.diagram)
   require after.fixed == before.fixed + [sorted], is_same_team(sorted, team)
   claim if before.places_everyone_once() {
-    after.remaining() == before.remaining().filter(division => before.has_team(division, team))
+    after.eligible() == before.eligible().filter(division => before.has_team(division, team))
   }
 
   if before.places_everyone_once() {
@@ -117,16 +117,4 @@ proof fn one_more_fixed(before: Divisions, after: Divisions, team: Team, sorted:
       division => is_all_open(division, after.filter.is_open),
     )
   }
-}
-
-proof fn filter_twice(
-  all: [Ending],
-  first: fn(Ending) -> Bool,
-  second: fn(Ending) -> Bool,
-  both: fn(Ending) -> Bool,
-) {
-  require every ending in all { both(ending) == (first(ending) and second(ending)) }
-  claim all.filter(both) == all.filter(first).filter(second)
-
-  if all.size > 0 { filter_twice(all[..all.size - 1], first, second, both) }
 }
