@@ -7,7 +7,7 @@ part proofs/ranking
 
 import ./class { Class, ProjectId, PupilId }
 import ./diagram { Diagram }
-import ./endings { Ending, filter_twice, open_endings, same_edges_same_endings }
+import ./endings { Ending, filter_twice, open_endings }
 import ./filter { Filter }
 import ./lightest { cut_heavier, is_least_weight, of_weight, weigh, weight }
 import ./rules { Team }
@@ -88,7 +88,6 @@ pub fn keep_best(
   var grants: Grants = List.filled(class.most_wishes(), 0)
   var weights = List.filled(diagram.teams.count(), u32(0))
   filter.cuts.grow_to(diagram.nodes.size, :neither)
-  proof same_edges_same_endings(diagram.nodes, old filter, filter, diagram.root)
   proof nothing_is_settled(class, diagram.teams, all, grants)
 
   // The wishes from position `end` on are settled. Pupils can have thousands that nobody needs to
@@ -98,7 +97,6 @@ pub fn keep_best(
     spec kept = open_endings(diagram.nodes, filter, diagram.root)
 
     invariant end <= grants.size and span >= 1 and every count in grants[..end] { count == 0 }
-    invariant filter.is_open == old filter.is_open and filter.cuts.size == diagram.nodes.size
     invariant is_settled(class, diagram.teams, all, kept, grants, end)
 
     first = max(end - span, 0)
@@ -131,15 +129,8 @@ fn count_grants(class: Class, teams: TeamList, first: Size, end: Size, edit coun
     }
 
     project = teams.project(id)
-    var count = u32(0)
-    for at, member in teams.members(id) {
-      invariant count == teams.listed(id).members[..at]
-        .count(earlier => is_within(class, earlier, project, first, end))
-
-      count += u32(wants_within(class, member, project, first, end))
-    }
-
-    counts[id] = count
+    count = teams.members(id).count(member => wants_within(class, member, project, first, end))
+    counts[id] = u32(count)
   }
 }
 

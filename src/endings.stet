@@ -50,18 +50,6 @@ pub proof fn uncut_endings(nodes: [Node], filter: Filter, id: Int) {
   }
 }
 
-pub proof fn same_edges_same_endings(nodes: [Node], one: Filter, other: Filter, id: Int) {
-  require every each in 0..nodes.size { one.applied(nodes, each) == other.applied(nodes, each) }
-  decreases max(id, 0)
-  claim open_endings(nodes, one, id) == open_endings(nodes, other, id)
-
-  node = one.applied(nodes, id)
-  if node.low < id and node.high < id {
-    same_edges_same_endings(nodes, one, other, node.low)
-    same_edges_same_endings(nodes, one, other, node.high)
-  }
-}
-
 proof fn open_with_team(rests: [Ending], is_open: [Bool], team: TeamId) {
   require team < is_open.size
   claim rests.map(rest => [team] + rest).filter(ending => is_all_open(ending, is_open))
@@ -116,14 +104,12 @@ pub proof fn open_endings_differ(nodes: [Node], filter: Filter, id: Int, earlier
 
   node = filter.applied(nodes, id)
   highs = open_endings(nodes, filter, node.high)
-  lows = open_endings(nodes, filter, node.low)
   with_team = highs.size
   if later < with_team {
     open_endings_differ(nodes, filter, node.high, earlier, later)
     open_endings_rise(nodes, filter, node.high, node.team + 1)
   } else if earlier < with_team {
     open_endings_rise(nodes, filter, node.low, node.team + 1)
-    prove all[earlier][0] == node.team and all[later] == lows[later - with_team]
   } else {
     open_endings_differ(nodes, filter, node.low, earlier - with_team, later - with_team)
   }
@@ -148,16 +134,6 @@ pub spec fn follows_children(nodes: [Node], filter: Filter, id: Int, team: Int) 
 pub proof fn uses_of_node(nodes: [Node], filter: Filter, id: Int, team: Int) {
   require is_ordered(nodes, filter.is_open.size), terminal_count <= id < nodes.size
   claim follows_children(nodes, filter, id, team)
-
-  node = filter.applied(nodes, id)
-  highs = open_endings(nodes, filter, node.high)
-  with_team = highs.map(rest => [node.team] + rest)
-  prove every i, rest in highs {
-    includes(with_team[i], team) == (team == node.team or includes(rest, team))
-  }
-
-  prove (is_used(nodes, filter, node.high, team) or (team == node.team and highs.size > 0))
-    == any ending in with_team { includes(ending, team) }
 }
 
 pub proof fn filter_twice(

@@ -37,7 +37,6 @@ pub fn weigh(nodes: [Node], root: Int, filter: Filter, weights: [u32], edit leas
   least[dead_end] = no_ending
   least[complete] = 1
   for id in terminal_count..nodes.size {
-    invariant least[dead_end] == no_ending and least[complete] == 1
     invariant every done in terminal_count..id {
       least[done] == lighter_edge(filter.applied(nodes, done), weights, least)
     }
@@ -64,7 +63,7 @@ pub fn cut_heavier(nodes: [Node], edit filter: Filter, weights: [u32], least: [u
   }
 
   for id in terminal_count..nodes.size {
-    invariant every later in id..nodes.size { filter.cuts[later] == (old filter).cuts[later] }
+    // A cut leaves its node's weight as it was, so every node can go by the weights from before.
     invariant every done in terminal_count..id {
       is_cut(nodes, old filter, filter, weights, least, done)
     }

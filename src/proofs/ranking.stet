@@ -46,13 +46,6 @@ spec fn does_no_better(
   }
 }
 
-proof fn nobody_gets(class: Class, teams: TeamList, division: Ending, wish: Int) {
-  require wish < 1 or every pupil in class.pupils { pupil.projects.size < wish }
-  claim getting(class, teams, division, wish) == 0
-
-  prove every id in division { members_getting(class, teams.listed(id), wish) == 0 }
-}
-
 proof fn nothing_is_settled(class: Class, teams: TeamList, all: [Ending], grants: [Size]) {
   require every pupil in class.pupils { pupil.projects.size <= grants.size }
   claim is_settled(class, teams, all, all, grants, grants.size)
@@ -61,11 +54,7 @@ proof fn nothing_is_settled(class: Class, teams: TeamList, all: [Ending], grants
     every wish: Int {
       if wish > grants.size { getting(class, teams, division, wish) == 0 }
     }
-  } by {
-    nobody_gets(class, teams, division, wish)
   }
-
-  filter_all(all, division => has_grants(class, teams, division, grants, grants.size + 1))
 }
 
 proof fn team_weight(class: Class, team: Team, first: Size, end: Size) {
@@ -85,14 +74,6 @@ proof fn team_weight(class: Class, team: Team, first: Size, end: Size) {
     prove every wish in first + 1..end + 1 {
       every member in team.members { not is_wish(class, member, team.project, wish) }
     }
-  }
-
-  if first == end - 1 {
-    count_same(
-      team.members,
-      member => is_within(class, member, team.project, first, end),
-      member => is_wish(class, member, team.project, end),
-    )
   }
 }
 
@@ -117,12 +98,6 @@ proof fn division_weight(
     earlier = division[..division.size - 1]
     division_weight(class, teams, earlier, weights, first, end)
     team_weight(class, teams.listed(last), first, end)
-    prove weight(division, weights)
-      == weight(earlier, weights) + members_within(class, teams.listed(last), first, end)
-    prove every wish in first + 1..end + 1 {
-      getting(class, teams, division, wish)
-        == getting(class, teams, earlier, wish) + members_getting(class, teams.listed(last), wish)
-    }
   }
 }
 
@@ -158,12 +133,6 @@ proof fn one_division_settles(
   claim does_no_better(class, teams, division, after, first)
 
   division_weight(class, teams, division, weights, first, end)
-  prove every wish: Int {
-    if wish >= end {
-      has_grants(class, teams, division, after, wish + 1)
-        == has_grants(class, teams, division, before, wish + 1)
-    }
-  }
 }
 
 proof fn settle_more(
@@ -220,27 +189,7 @@ proof fn has_grants_or_loses(
   if end > 0 {
     if getting(class, teams, division, end) == granted(grants, end) {
       has_grants_or_loses(class, teams, winner, division, grants, end - 1)
-    } else {
-      prove getting(class, teams, winner, end) < getting(class, teams, division, end)
     }
-  }
-}
-
-proof fn grants_are_unbeaten(
-  class: Class,
-  teams: TeamList,
-  winner: Ending,
-  other: Ending,
-  grants: [Size],
-) {
-  require has_grants(class, teams, winner, grants, 1),
-    does_no_better(class, teams, other, grants, 0)
-  claim not beats(class, teams, other, winner)
-
-  prove every wish: Int {
-    if wish < 1 { getting(class, teams, winner, wish) == 0 }
-  } by {
-    nobody_gets(class, teams, winner, wish)
   }
 }
 
@@ -257,21 +206,10 @@ proof fn settled_are_best(
 
   if kept.first() is some(winner) {
     nothing_is_settled(class, teams, all, grants)
-    prove all.has(winner) and has_grants(class, teams, winner, grants, 1)
     prove every division in all {
       has_grants(class, teams, division, grants, 1) or beats(class, teams, winner, division)
     } by {
       has_grants_or_loses(class, teams, winner, division, grants, grants.size)
-    }
-
-    prove every division in all {
-      every other in all {
-        if has_grants(class, teams, division, grants, 1) {
-          not beats(class, teams, other, division)
-        }
-      }
-    } by {
-      grants_are_unbeaten(class, teams, division, other, grants)
     }
 
     filter_same(

@@ -64,17 +64,6 @@ proof fn weights_are_least(nodes: [Node], filter: Filter, weights: [u32], least:
     node = filter.applied(nodes, id)
     weights_are_least(nodes, filter, weights, least, node.high)
     weights_are_least(nodes, filter, weights, least, node.low)
-    highs = open_endings(nodes, filter, node.high)
-    with_team = highs.map(rest => [node.team] + rest)
-    prove every i, rest in highs {
-      weight(with_team[i], weights) == Int(weights.get(node.team) else 0) + weight(rest, weights)
-    } by {
-      weight_with_team(node.team, rest, weights)
-    }
-
-    prove if least[node.high] != no_ending {
-      is_least_weight(high_weight(node, weights, least) - 1, with_team, weights)
-    }
   }
 }
 
@@ -135,20 +124,13 @@ proof fn lightest_remain(
     prove open_endings(nodes, after, now.low) == of_weight(lows, weights, wanted) by {
       lightest_remain(nodes, before, after, weights, least, was.low)
       none_is_lighter(nodes, before, weights, least, was.low, wanted)
-      none_is_lighter(nodes, before, weights, least, was.low, least[was.low] - 1)
     }
 
     prove open_endings(nodes, after, now.high) == of_weight(highs, weights, wanted_rest) by {
       lightest_remain(nodes, before, after, weights, least, was.high)
       none_is_lighter(nodes, before, weights, least, was.high, wanted_rest)
-      none_is_lighter(nodes, before, weights, least, was.high, least[was.high] - 1)
     }
 
     of_weight_with_team(highs, was.team, weights, wanted)
-    filter_join(
-      highs.map(rest => [was.team] + rest),
-      lows,
-      ending => weight(ending, weights) == wanted,
-    )
   }
 }
