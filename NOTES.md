@@ -16,6 +16,7 @@
 6. A class that's too complex for the memory limit is refused, and no partial count is given.
    Whether it's refused or not, the process stays within any limit that it can start in, apart from
    what its arguments take. A class that's accepted can be asked anything, `best` included.
+   Making room for `best` raises the limit that a class needs by no more than a twentieth.
 7. Closing a project gives the same counts, teams and partners as striking it and every wish for it
    from the file, so long as each pupil has a wish left.
 8. What remains, and its numbering, depend only on the class file, `--wishes`, the fixed teams and

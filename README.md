@@ -2,7 +2,7 @@
 
 `teams` holds every allowed division of a class into project teams as a zero-suppressed decision
 diagram. From that it counts the divisions, shows who can still work together and draws one fairly.
-You can fix a team and ask again.
+You can fix a team, or keep only the divisions that meet the pupils' wishes best, and ask again.
 
     stet build -o tmp/teams
 
@@ -33,6 +33,8 @@ apart Ann Bo                      # Never in the same team
 ```
 
 A name is one word, in upper or lower case alike, and has to be listed before another line uses it.
+The projects on a pupil's line are wish 1, wish 2 and so on. A closed project takes no rank, so Play
+would make no difference even if Ann had listed it first.
 
 ## Questions
 
@@ -49,10 +51,43 @@ standard input, one to a line, so you can keep asking without building the diagr
 | `draw` | One remaining division, each as likely as any other. `--seed N` makes draws repeatable |
 | `fix PROJECT PUPIL...` | Keeps only the divisions that have this team, and numbers them afresh |
 | `unfix PUPIL` | Releases the fixed team that this pupil is in |
+| `best` | Keeps only the best of the divisions that have every fixed team, and numbers them afresh |
+| `best off` | Ends that, and brings back the earlier numbers. A run starts with it off |
 | `help` | This list |
 
 The exit code is 1 for a question that's refused, 2 for a bad class file or option or for input that
 can't be read, and 3 for a class that's too complex.
+
+A division's number depends only on the class file, `--wishes`, the fixed teams and whether `best` is
+on. The order of the questions makes no difference.
+
+## Giving pupils their first wishes
+
+```
+$ tmp/teams examples/class.txt best 'show 1'
+78 divisions
+  wish 1: 9 pupils
+  wish 2: 3 pupils
+Division 1 of 78
+  Robots: Ann Finn Gus Jo
+  Garden: Cy Eve
+  Garden: Di (2) Hal Kit
+  Radio: Bo (2) Ida Lev (2)
+```
+
+To compare two divisions, take the highest wish number that they give to different numbers of pupils.
+The one that gives it to fewer is better, so any number of second wishes is better than one third.
+All that tie for the best remain.
+
+While `best` is on, every question but `teams all` sees only those. A count says how many pupils get
+each wish, and `show` and `draw` mark those who don't get their first. You can overrule it: a `fix` is
+accepted just as with `best off`, even if no best division has the team. After each `fix` or `unfix`,
+the best are chosen afresh.
+
+`--wishes N` uses only each pupil's first N wishes, as if the later ones were struck from the file.
+Try `--wishes 2` on a class that's too complex with three. **If `--wishes N` leaves any division with
+your fixed teams, its best are the whole class's best,** though their numbers may differ. If it leaves
+none, try a higher N.
 
 ## How large a class fits
 
@@ -63,15 +98,18 @@ complex, however few divisions there are.
 
 | Class | Divisions | Time | Peak memory | Needs `--memory` |
 |-|-:|-:|-:|-:|
-| 30 pupils with 2 wishes among 8 projects, in teams of 3-4 | 2 × 10⁹ | 0.1 s | 26 MiB | 44M |
-| The same with 3 wishes, and one team to a project | 8 × 10¹⁰ | 3.0 s | 1167 MiB | 1328M |
-| The same with the wishes spread evenly, and nobody kept apart | 4 × 10¹¹ | 14.6 s | 3917 MiB | 4192M |
-| examples/thirty.txt: 2 wishes among 5 projects, of 1-2 teams each | 1 × 10¹³ | 5.2 s | 677 MiB | 728M |
-| 24 pupils in any teams of 3 | 9 × 10¹² | 1.0 s | 300 MiB | 416M |
-| 24 pupils in any teams of 4 | 5 × 10¹² | 6.1 s | 1690 MiB | 1888M |
+| 30 pupils with 2 wishes among 8 projects, in teams of 3-4 | 2 × 10⁹ | 0.1 s | 26 MiB | 46M |
+| The same with 3 wishes, and one team to a project | 8 × 10¹⁰ | 3.7 s | 1167 MiB | 1384M |
+| The same with the wishes spread evenly, and nobody kept apart | 4 × 10¹¹ | 9.0 s | 3917 MiB | 4384M |
+| examples/thirty.txt: 2 wishes among 5 projects, of 1-2 teams each | 1 × 10¹³ | 3.8 s | 677 MiB | 728M |
+| 24 pupils in any teams of 3 | 9 × 10¹² | 0.6 s | 300 MiB | 428M |
+| 24 pupils in any teams of 4 | 5 × 10¹² | 4.5 s | 1690 MiB | 1968M |
 
 slow/sizes.py makes these classes and prints the table. The first two have random wishes and four
 pairs to keep apart, and other wishes can need several times as much memory, or as little.
+
+The limit includes room for `best`. Choosing the best can take about as long again as the table says,
+and longer if they give many different wish numbers. So can each `fix` and `unfix` while it's on.
 
 There's no time limit. Most classes take a few seconds for each GiB that they use, but two kinds can
 run for minutes or longer in little memory:
@@ -91,11 +129,16 @@ tests show that it holds the right divisions.
   twice*.
 - A draw gives the division for the first random number that's below the count, and every such
   number comes from equally many strings of random bytes. So a draw is fair if those bytes are.
-- After any fixing and unfixing, what remains is exactly the divisions that have every fixed team.
-  A `fix` is accepted exactly when the team is allowed, none of its pupils is in a fixed team, and a
-  remaining division has it. Both hold *provided that each division in the diagram places every
-  pupil once*. `unfix` releases just that pupil's team.
-- A refused question prints no answer, and leaves the fixed teams and the divisions as they were.
+- After any questions, what remains is exactly the divisions that have every fixed team, or with
+  `best` on, those of them that none of them beats. They keep the diagram's order, so their numbers
+  don't depend on the order of the questions. A `fix` is accepted exactly when the team is allowed,
+  none of its pupils is in a fixed team, and some division has both it and the fixed teams, whether
+  `best` is on or off. These hold *provided that each division in the diagram places every pupil
+  once*. `unfix` releases just that pupil's team.
+- `best` leaves a division whenever there was one, and every one that it leaves gives each wish to
+  the number of pupils that it worked out. Printing those numbers, and the marks, is only tested.
+- A refused question prints no answer, and leaves the fixed teams, `best` and the divisions as they
+  were.
 - Two pupils are partners, and a team is possible, exactly when a remaining division says so.
 - The budget grants memory exactly when it fits. Teams, nodes, counts, hash slots and index words
   are paid for as they're added. Once a table hasn't fitted, no other is begun, no question is
@@ -109,15 +152,20 @@ tests show that it holds the right divisions.
 **Only tested:**
 - That the diagram has every allowed division and no other, and the two provisos above. It's
   compared in full with a model on classes of up to 7 pupils, and every path is checked on classes
-  of up to 13. Counts, teams and partners are compared with a plain search on classes of up to 120
-  (test/reference.py), and counts with formulas on up to 1,000 (test/large.py). Large teams with
-  many pairs to keep apart are counted another way on classes of up to 80 (test/tight.py).
+  of up to 13. Counts, teams and partners, with `best` on and off, are compared with a plain search
+  on classes of up to 120 (test/reference.py), and counts with formulas on up to 1,000
+  (test/large.py). Large teams with many pairs to keep apart are counted another way on classes of
+  up to 80 (test/tight.py).
 - That a class which fits is accepted, and that each question comes to an answer.
-- That ordinary classes go on needing as little memory. test/memory_needs.py has a dozen, and fails
-  if the limit that one needs moves by a tenth, or its peak rises by both a fifth and 24 MiB.
+- That ordinary classes go on needing as little memory. test/memory_needs.py has 13, and fails if
+  the limit that one needs is a twentieth above what it was before `best`, or a tenth below, or if
+  its peak rises by both a fifth and 24 MiB.
 - That a closed project gives the same answers as striking it from the file, and needs no more
   memory, on random classes of up to 10 pupils.
-- Reading the class file, finding the names in a question, and printing the answers.
+- The same of `--wishes` and the wishes that it leaves out. That its best are the whole class's best
+  is tested on the model.
+- Reading the class file and ranking its wishes, finding the names in a question, and printing the
+  answers.
 - That the random bytes are even, by statistics, and that they differ between runs with no `--seed`.
 - That the whole process stays within `--memory`. That covers paying for the other tables, paying
   before allocating, and whether the prices match what's really used. test/memory.py,
@@ -133,6 +181,7 @@ tests show that it holds the right divisions.
 | order, candidates, team_list, plan | List the allowed teams, in stages that each give a division at most one |
 | frontier, headcounts, choices, search | Find the states between the stages, and merge equal ones |
 | diagram, counts | Reduce those to the diagram, and count the endings below each node |
+| filter, lightest, best | Close the edges that lead to a fixed team's rivals, or only to worse divisions |
 | divisions, dice | Number, filter and draw the divisions |
 | endings, proofs/ | What a diagram means, and lemmas about it. These aren't compiled |
 | budget, key_table, bitmap_index, edge_stack | The memory limit, a hash table, an index of the teams, and the search's edges |
