@@ -1,8 +1,10 @@
 # Notes
 
 ## Open questions
-- Should a class file that's too large to read within `--memory` get the hint about `--wishes`? It
-  doesn't today. Its wishes aren't known without reading it, and `--wishes` couldn't make it fit.
+- What should a `swap` do if its result isn't a remaining division? The ticket doesn't say. Such a
+  result breaks a limit, breaks up a fixed team, or isn't among the best while `best` is on, so it has
+  no number, and rules 2 and 5 rule it out. Today it's refused with the reason. The last two kinds
+  could be shown with no number instead.
 
 ## Rules that must always hold
 1. Every division places each pupil exactly once.
@@ -23,6 +25,10 @@
    whether `best` is on, and never on the order of the questions.
 9. With `--wishes N`, every answer is as if each pupil's later wishes were struck from the file.
    Beyond their bytes they don't make a class more complex, but they're still checked for errors.
+10. In what a `swap` prints, the two pupils have changed places, and nobody else has moved. It's a
+    remaining division, under the number that `show` takes for it.
+11. Swapping the same two in the result gives back the division that the teacher started from.
+12. A `swap` is only a look. Later answers, seeded draws included, are as if it hadn't been asked.
 
 ## Other rules
 - A project may have any number of teams, or none, unless its line limits them.
@@ -62,6 +68,14 @@
 - A `fix` that gives one of its pupils a wish that `--wishes` left out is refused with a message that
   names `--wishes`. If it's the rest of the class that can't be placed, the message is the usual one.
 - The refusal of a class that's too complex suggests `--wishes` if some pupil has more than one wish
-  in use.
-- A class that can't be divided has 0 divisions, which isn't an error, but `show` and `draw` are
-  refused. A class file with no pupils, or with a pupil whose line names no project, is an error.
+  in use. A file that's too large to read gets no such hint.
+- A class that can't be divided has 0 divisions, which isn't an error, but `show`, `draw` and
+  `swap` are refused. A class file with no pupils, or with a pupil whose line names no project, is an
+  error.
+- A `swap` takes about as long as a few `show`s, however many divisions there are.
+- The order of the names in a `swap` makes no difference. Two pupils who each work alone on the same
+  project give the same division, even if their teams are fixed.
+- A `swap` is refused for the first of these: a bad number, an unknown or repeated name, two pupils
+  in the "same team", a team that isn't allowed, a fixed team that would be broken up, and a result
+  that isn't among the best. If a pupil would get a wish that `--wishes` left out, that reason names
+  `--wishes`.
