@@ -210,6 +210,23 @@ fn Divisions.ending_at(self, index: Nat) -> Ending {
   ending
 }
 
+// Undoes `at`. Returns the index of the remaining division that has just these teams, if there is
+// one. They may come in any order, but each has to have its members in the class's order.
+pub fn Divisions.index_of(self, teams: [Team]) -> Nat? {
+  var left = Set.of(teams), id = @diagram.root, index = Nat.zero()
+  while id >= terminal_count {
+    node = @filter.apply(@diagram.nodes, id)
+    if left.swap_remove(@diagram.teams.team(node.team)) {
+      id = node.high
+    } else {
+      index = index.add(@counts.at(node.high))
+      id = node.low
+    }
+  }
+
+  if id == complete and left.is_empty() { index } else { none }
+}
+
 // Some remaining division has this team.
 pub spec fn Divisions.is_possible(self, id: Int) -> Bool {
   any division in @remaining() { includes(division, id) }

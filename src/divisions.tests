@@ -53,9 +53,21 @@ test "each of the model's divisions has exactly one index" {
 test "indexes stay apart beyond 64 bits" {
   // A pupil's project is one bit of the index, and the first pupil's is the highest.
   index = Nat.from_u64(3).pow(each(0, 40, 41, 81, 82))
-  for team in divisions_of(two_ways_each(130)).at(index) {
+  divisions = divisions_of(two_ways_each(130))
+  for team in divisions.at(index) {
     expect index.has_bit(129 - team.members[0]) == (team.project == 1)
   }
+
+  expect divisions.index_of(divisions.at(index)) == index
+}
+
+test "only a whole division has an index, with its teams in any order" {
+  divisions = divisions_of(two_ways_each(3))
+  teams = divisions.at(Nat.from_u64(5))
+  expect divisions.index_of(teams.reversed()) == Nat.from_u64(5)
+  expect divisions.index_of([]) is none and divisions.index_of(teams[1..]) is none
+  expect divisions.index_of(teams + [Team { project: 0, members: [0, 1] }]) is none
+  expect divisions.index_of(teams + [Team { project: 0, members: [2] }]) is none
 }
 
 fn from_model(team: ModelTeam) -> Team {
@@ -116,6 +128,13 @@ fn expect_model_answers(class: ModelClass, seed: Int, may_ask_best: Bool) {
     var direct = divisions_of(class.file())
     for wanted in fixed.reversed() { direct.fix(from_model(wanted)) }
     expect divisions.numbered() == direct.numbered().filter(division => remaining.has(division))
+
+    // Each remaining division is found at its index, and no other is found.
+    numbered = divisions.numbered()
+    for division in all {
+      teams = division.map(((project, members)) => from_model((project, members.reversed())))
+      expect divisions.index_of(teams) == numbered.find(division).map(at => Nat.from_u64(u64(at)))
+    }
 
     possible = allowed.filter(candidate => remaining.any(division => division.has(candidate)))
     expect divisions.teams(only_possible: true) == possible
