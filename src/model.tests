@@ -140,6 +140,19 @@ pub fn ModelClass.pupils_getting(self, division: ModelDivision, wish: Int) -> In
   })
 }
 
+// Each of the two pupils leaves their team, and joins the one that the other left.
+pub fn with_swap(take division: ModelDivision, one: Int, other: Int) -> ModelDivision {
+  for edit team in division {
+    (had_one, had_other) = (team.1.has(one), team.1.has(other))
+    team.1.retain(member => member != one and member != other)
+    if had_one { team.1.push(other) }
+    if had_other { team.1.push(one) }
+    team.1.sort()
+  }
+
+  division.sorted()
+}
+
 // Each pupil in turn joins a team or starts one.
 fn ModelClass.seat(self, pupil: Int, edit teams: List<ModelTeam>, edit found: List<ModelDivision>) {
   if pupil == @wishes.size {
