@@ -17,7 +17,7 @@ import ./session { Session }
 // Counts, filters and draws the divisions of a class into project teams.
 data Options {
   class_file: cli.File,  // the projects, the pupils and the pairs to keep apart
-  questions: List<Text>,  // such as count, best or help. With none, reads standard input
+  questions: List<Text>,  // such as count, swap, best or help. With none, reads standard input
   memory: Memory = Memory { bytes: 1 << 30 },  // refuse a class that needs more than this
   seed: Int?,  // make the draws repeatable
   wishes: WishLimit?,  // use only each pupil's first N wishes

@@ -4,7 +4,8 @@ import ./class { PupilId }
 import ./class_file
 import ./dice { Dice }
 import ./divisions { Divisions, FixError }
-import ./rules { Team }
+import ./rules { Team, TeamFault }
+import ./swap { SwapError, swapped_index }
 
 const help = """
   count                 how many divisions remain
@@ -13,6 +14,8 @@ const help = """
   teams all             every allowed team, even one that's in no division
   show NUMBER           the division with this number, from 1 up to the count
   draw                  one of the remaining divisions, each as likely as any other
+  swap NUMBER PUPIL PUPIL
+                        what that division becomes if these two change places. It fixes nothing
   fix PROJECT PUPIL...  keep only the divisions that have this team, and number them afresh
   unfix PUPIL           release the fixed team that this pupil is in
   best                  keep only the divisions that meet the pupils' wishes best
@@ -61,6 +64,7 @@ pub fn Session.answer(edit self, question: Str) {
     ["teams", "all"] => @print_teams(only_possible: false)
     ["show", number] => @show(number)
     ["draw"] => @draw()
+    ["swap", number, _, _] => @swap(number, words[2..])
     ["fix", project, _, ..] => @fix(project, words[2..])
     ["unfix", pupil] => @unfix(pupil)
     ["best"] => @set_best(true)
@@ -115,11 +119,16 @@ fn Session.show(self, digits: Str) {
     asked is some(number) and number.value() == index.value() + 1
   }
 
+  @print_division(@parse_index(digits))
+}
+
+// Returns the index of the remaining division that has this number.
+fn Session.parse_index(self, digits: Str) -> Nat {
   count = @nonzero_count()
   number = Nat.parse_decimal(digits, digits.size) else fail QuestionError.bad_number(count)
   index = number.checked_sub(Nat.from_u64(1)) else fail QuestionError.bad_number(count)
   if index.compare(count) >= 0 { fail QuestionError.bad_number(count) }
-  @print_division(index)
+  index
 }
 
 fn Session.draw(edit self) {
@@ -129,6 +138,17 @@ fn Session.draw(edit self) {
   claim Dice.below.calls.size <= 1
 
   @print_division(@dice.below(@nonzero_count()))
+}
+
+// This doesn't edit the session, so it can't change a later answer.
+fn Session.swap(self, digits: Str, names: [Str]) {
+  start = @parse_index(digits)
+  pair = @divisions.class.find_pupils(names)
+  index = swapped_index(@divisions, start, pair[0], pair[1]) catch e {
+    fail QuestionError.refused_change(@explain_swap(e))
+  }
+
+  @print_division(index)
 }
 
 fn Session.print_division(self, index: Nat) {
@@ -159,15 +179,29 @@ fn Session.set_best(edit self, is_on: Bool) {
 
 fn Session.explain(self, refusal: FixError) -> Text {
   match refusal {
-    :not_allowed(:closed) => "the project is closed"
-    :not_allowed(:wrong_size) => "the project doesn't allow a team of that size"
-    :not_allowed(:not_signed_up(pupil)) => "{@name(pupil)} didn't sign up for that project"
-    :not_allowed(:wish_left_out(pupil)) =>
-      "--wishes left out {@name(pupil)}'s wish for that project"
-    :not_allowed(:kept_apart(one, other)) => "{@name(one)} and {@name(other)} must be kept apart"
+    :not_allowed(fault) => @explain_fault(fault, "that project")
     :already_fixed(pupil) => "{@name(pupil)} is already in a fixed team"
     :not_fixed(pupil) => "{@name(pupil)} isn't in a fixed team"
     :leaves_none => "no remaining division has that team"
+  }
+}
+
+fn Session.explain_swap(self, refusal: SwapError) -> Text {
+  match refusal {
+    :same_team => "they're already in the same team"
+    :not_allowed(project, fault) => @explain_fault(fault, @divisions.class.projects[project].name)
+    :in_fixed_team(pupil) => "{@name(pupil)} is in a fixed team"
+    :not_best => "the result isn't one of the best divisions, so it has no number while best is on"
+  }
+}
+
+fn Session.explain_fault(self, fault: TeamFault, project: Str) -> Text {
+  match fault {
+    :closed => "the project is closed"
+    :wrong_size => "the project doesn't allow a team of that size"
+    :not_signed_up(pupil) => "{@name(pupil)} didn't sign up for {project}"
+    :wish_left_out(pupil) => "--wishes left out {@name(pupil)}'s wish for {project}"
+    :kept_apart(one, other) => "{@name(one)} and {@name(other)} must be kept apart"
   }
 }
 
