@@ -73,10 +73,22 @@ check(ask(class_file(projects, EVEN_WISHES[:25]), "count"), counts(expected))
 check(ask(class_file(projects, EVEN_WISHES), "count"), (3, []))
 
 # A class that's split in two has millions of teams, and each state fits just one of them.
-check(ask(class_file(["size 12 teams 1"] * 2, [[0, 1]] * 24), "count"), counts(comb(24, 12)))
+halves = class_file(["size 12 teams 1"] * 2, [[0, 1]] * 24)
+check(ask(halves, "count"), counts(comb(24, 12)))
+
+# Its last division is the longest walk through the diagram that a swap can have.
+code, lines = ask(halves, f"show {comb(24, 12)}", f"swap {comb(24, 12)} s0 s23", seconds=60)
+before, after = ([set(line.split()) for line in lines[at : at + 2]] for at in [1, 4])
+check((code, after), (0, [team ^ {"s0", "s23"} for team in before]))
 
 # A whole school, whose count has 478 digits.
-check(ask(class_file(["size 1"] * 3, [[0, 1, 2]] * 1000), "count"), counts(3**1000))
+school = class_file(["size 1"] * 3, [[0, 1, 2]] * 1000)
+check(ask(school, "count"), counts(3**1000))
+
+# Each pupil's project is a digit of the index in base 3, so a swap moves the first pupil's 2.
+code, lines = ask(school, *(f"swap {2 * 3**999 + 1} s0 s{s}" for s in range(1, 1000)), seconds=60)
+numbers = [int(line.split()[1]) for line in lines if line.startswith("Division")]
+check((code, numbers), (0, [2 * 3 ** (999 - s) + 1 for s in range(1, 1000)]))
 
 # The first has too many teams for the default limit, and the second too many states.
 check(ask(class_file(["size 10"], [[0]] * 60), "count"), (3, []))

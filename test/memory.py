@@ -17,6 +17,9 @@ measure("choices", class_file(["size 10 teams 1"] * 2, [[0, 1]] * 20), 128 * MIB
 measure("wishes", class_file(["size 1"] * 500, [range(500)] * 200), 128 * MIB, True)
 measure("blank-lines", class_file(["size 1"], [[0]]) + "\n" * 1_100_000, 64 * MIB, True)
 
+# A swap holds several copies of a division, which is largest when everyone works alone.
+measure("swap", class_file(["size 1"] * 2, [[0, 1]] * 3000), 128 * MIB, True, ["swap 2 s0 s2999"])
+
 # A file that's given in place of the questions may be one long line.
 write("pair", class_file(["size 2"], [[0]] * 2))
 check(run_within("pair", 8 * MIB, script=b"x" * (16 * MIB)).returncode, 2)
@@ -32,6 +35,7 @@ for limit, padding in [(4 * MIB, 0), (4 * MIB, 60 * KIB), (40 * MIB, MIB)]:
         (b"partners ", b"\x01", 1),
         (b"partners ", "\u0390".encode(), 1),
         (b"show ", b"9", 1),
+        (b"swap 1 s0 ", b"\xff", 1),
     ]:
         # A question may be 16 KiB longer than the class file.
         longest = padding + 16 * KIB

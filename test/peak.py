@@ -7,6 +7,7 @@ from tool import check
 
 KIB, MIB = 1 << 10, 1 << 20
 TOO_COMPLEX = 3
+QUESTIONS = ["count", "partners s0", "draw", "best", "draw", "teams all"]
 
 # The kernel starts a child's peak at its parent's size, so Python is too large to be the parent.
 TIME = "/usr/bin/time"
@@ -34,7 +35,7 @@ def run_within(name, limit, questions=(), script=b""):
     return run
 
 
-def fits(name, limit, questions=("count", "partners s0", "draw", "best", "draw", "teams all")):
+def fits(name, limit, questions=QUESTIONS):
     """Returns whether the class is accepted. Either way, the program has to stay in the limit."""
     run = run_within(name, limit, questions)
     if run.returncode != 0:
@@ -42,15 +43,15 @@ def fits(name, limit, questions=("count", "partners s0", "draw", "best", "draw",
     return run.returncode == 0
 
 
-def measure(name, text, most, should_fit):
+def measure(name, text, most, should_fit, questions=QUESTIONS):
     """Doubles the limit until the class fits, and then closes in on the lowest that it fits in."""
     write(name, text)
     high = 4 * MIB  # A development build takes over 2 MiB just to start.
-    while high <= most and not fits(name, high):
+    while high <= most and not fits(name, high, questions):
         high *= 2
     check(high <= most, should_fit, name)
 
     low = high // 2
     for _ in range(4 if should_fit else 0):
         middle = (low + high) // 2
-        low, high = (low, middle) if fits(name, middle) else (middle, high)
+        low, high = (low, middle) if fits(name, middle, questions) else (middle, high)

@@ -1,9 +1,10 @@
 #!/usr/bin/env python3
 """Compares the built program with a plain recursive count, on random classes of 8 to 120 pupils
 that have pairs to keep apart and limits on their numbers of teams. A division that the search
-missed, or counted twice, would show here. So would one that best wrongly kept or left out."""
+missed, or counted twice, would show here. So would one that best wrongly kept or left out, and a
+swap that was wrongly answered or refused."""
 import random
-from collections import namedtuple
+from collections import Counter, namedtuple
 from functools import cache
 from itertools import combinations, zip_longest
 
@@ -17,6 +18,8 @@ Class = namedtuple("Class", "projects wishes apart")
 Remaining = namedtuple("Remaining", "count teams cost")
 
 BASE = 1000  # This is more than any class has pupils.
+
+swaps = Counter()  # How many were answered, and how many refused.
 
 
 def allowed_teams(group):
@@ -201,6 +204,40 @@ def compare(group, rng):
             shown = {part.partition("\n")[2].strip() for part in parts}
             check((code, len(shown)), (0, count), f"{text}{setup}")
 
+    def shown_teams(lines):
+        """Reads the teams of the last division that was printed."""
+        rows = [line.split() for line in "\n".join(lines).split("Division")[-1].splitlines()[1:]]
+        return {
+            (int(row[0][1:-1]), frozenset(listed[int(word[1:])] for word in row if word[0] == "s"))
+            for row in rows
+        }
+
+    # A swap keeps the numbers of teams. So its result remains if it has the fixed teams and only
+    # allowed ones, and while best is on, if it costs the same.
+    allowed = set(allowed_teams(group))
+    for setup, count in [(fixes, total), (fixes + ["best"], best.count)] if total else []:
+        number = rng.randrange(count) + 1
+        start = ask(text, *setup, f"show {number}")[1]
+        teams = shown_teams(start)
+        project_of = {s: p for p, members in teams for s in members}
+        pairs = [(a, b) for a, b in combinations(pupils, 2) if project_of[b] in group.wishes[a]]
+        for pair in map(set, rng.sample(pairs, min(len(pairs), 6))):
+            swapped = {(p, members ^ pair if members & pair else members) for p, members in teams}
+            remains = not any(pair <= members for _, members in teams)
+            remains = remains and set(fixed) <= swapped <= allowed
+            if remains and "best" in setup:
+                cost = sum(BASE ** wish_number(group, s, p) for p, team in swapped for s in team)
+                remains = cost == best.cost
+
+            context = f"{text}{setup} swap {number} {names(pair)}"
+            code, lines = ask(text, *setup, f"swap {number} {names(pair)}")
+            check(code, 0 if remains else 1, context)
+            swaps[remains] += 1
+            if remains:
+                check(shown_teams(lines), swapped, context)
+                found = lines[-len(teams) - 1].split()[1]
+                check(ask(text, *setup, f"swap {found} {names(pair)}"), (0, start), context)
+
     return totals[0]
 
 
@@ -214,3 +251,4 @@ assert sum(total == 0 for total in dense_totals) >= 10, dense_totals
 assert sum(total > 1000 for total in dense_totals) >= 30, dense_totals
 long_totals = compare_many(long_class, 24)
 assert sum(total >= 2**64 for total in long_totals) >= 8, long_totals
+assert swaps[True] >= 100 and swaps[False] >= 100, swaps
