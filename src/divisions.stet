@@ -3,17 +3,17 @@
 // A division places each pupil once, so it has a given team exactly when it has no other team with
 // any of those pupils. Fixing a team therefore just closes the high edges of its rivals' nodes.
 // While best is on, the edges that only lead to worse divisions are closed as well.
-part proofs/fixing
+part proofs/finding, proofs/fixing
 
 import big { Nat }
 import ./best { Grants, best_of, has_grants, keep_best }
 import ./budget { Budget, MemoryLimit, share_for_tables }
 import ./class { Class, PupilId }
 import ./counts { Counts }
-import ./diagram { Diagram, complete, terminal_count }
+import ./diagram { Diagram, complete, starts_from, terminal_count }
 import ./endings {
   Ending, endings, endings_rise, filter_twice, follows_children, includes, is_all_open, is_used,
-  open_endings, open_endings_differ, uncut_endings, uses_of_node,
+  open_endings, open_endings_differ, open_endings_rise, uncut_endings, uses_of_node,
 }
 import ./filter { Filter }
 import ./rules { Team, TeamFault, is_same_team, times_placed }
@@ -213,10 +213,29 @@ fn Divisions.ending_at(self, index: Nat) -> Ending {
 // Undoes `at`. Returns the index of the remaining division that has just these teams, if there is
 // one. They may come in any order, but each has to have its members in the class's order.
 pub fn Divisions.index_of(self, teams: [Team]) -> Nat? {
+  claim if result is some(index) { @has_just(teams, index.value()) }
+  claim if @lists_teams_once() {
+    every wanted in 0..@remaining().size {
+      if @has_just(teams, wanted) { result is some(index) and index.value() == wanted }
+    }
+  }
+
   var left = Set.of(teams), id = @diagram.root, index = Nat.zero()
+  spec var taken = Ending()
   while id >= terminal_count {
+    invariant is_at_node(self, id, taken, index.value())
+    invariant every team: Team {
+      left.has(team) == (teams.has(team) and not @diagram.teams.named(taken).has(team))
+    }
+
+    invariant every team in taken { teams.has(@diagram.teams.listed(team)) }
+    invariant is_on_course(self, teams, id, index.value())
+
     node = @filter.apply(@diagram.nodes, id)
+    proof follow_edges(self, id, taken, index.value())
+    proof stay_on_course(self, teams, id, taken, index.value())
     if left.swap_remove(@diagram.teams.team(node.team)) {
+      spec taken = taken + [node.team]
       id = node.high
     } else {
       index = index.add(@counts.at(node.high))
@@ -226,6 +245,23 @@ pub fn Divisions.index_of(self, teams: [Team]) -> Nat? {
 
   if id == complete and left.is_empty() { index } else { none }
 }
+
+// The teams of the remaining division with this index.
+pub spec fn Divisions.teams_at(self, index: Int) -> List<Team> {
+  claim every team in result { team.members.is_sorted() }
+
+  @diagram.teams.named(@remaining().get(index) else [])
+}
+
+// A division with this index remains, and it has these teams and no others.
+pub spec fn Divisions.has_just(self, teams: [Team], index: Int) -> Bool {
+  0 <= index < @remaining().size
+    and (every team in teams { @teams_at(index).has(team) })
+    and every team in @teams_at(index) { teams.has(team) }
+}
+
+// This is only tested, so the claims that need it say so.
+pub spec fn Divisions.lists_teams_once(self) -> Bool { @diagram.teams.has_no_repeats() }
 
 // Some remaining division has this team.
 pub spec fn Divisions.is_possible(self, id: Int) -> Bool {
