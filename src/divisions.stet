@@ -146,6 +146,7 @@ pub fn Divisions.count(self) -> Nat {
 pub fn Divisions.at(self, index: Nat) -> List<Team> {
   require index.compare(@count()) < 0
   claim @is_at(result, index.value())
+  claim @has_just(result, index.value())
   claim rules.is_division(@class, result)
 
   var teams = @ending_at(index).map(id => @diagram.teams.team(id))

@@ -142,6 +142,14 @@ fn Session.draw(edit self) {
 
 // This doesn't edit the session, so it can't change a later answer.
 fn Session.swap(self, digits: Str, names: [Str]) {
+  claim before swapped_index(_, from, _, _) {
+    Nat.parse_decimal(digits, digits.size) is some(number) and number.value() == from.value() + 1
+  }
+
+  claim before Session.print_division(_, shown) {
+    last swapped_index returned found and found == shown
+  }
+
   start = @parse_index(digits)
   pair = @divisions.class.find_pupils(names)
   index = swapped_index(@divisions, start, pair[0], pair[1]) catch e {
