@@ -49,6 +49,7 @@ standard input, one to a line, so you can keep asking without building the diagr
 | `teams all` | Every allowed team, even one that's in no division |
 | `show NUMBER` | The division with this number, from 1 up to the count |
 | `draw` | One remaining division, each as likely as any other. `--seed N` makes draws repeatable |
+| `swap NUMBER PUPIL PUPIL` | What that division becomes if these two change places, under its own number |
 | `fix PROJECT PUPIL...` | Keeps only the divisions that have this team, and numbers them afresh |
 | `unfix PUPIL` | Releases the fixed team that this pupil is in |
 | `best` | Keeps only the best of the divisions that have every fixed team, and numbers them afresh |
@@ -60,6 +61,30 @@ can't be read, and 3 for a class that's too complex.
 
 A division's number depends only on the class file, `--wishes`, the fixed teams and whether `best` is
 on. The order of the questions makes no difference.
+
+## Swapping two pupils
+
+Division 500 has Gus on Robots, and Jo with Hal.
+
+```
+$ tmp/teams examples/class.txt 'swap 500 Gus Jo'
+Division 795 of 1050
+  Robots: Bo Finn Jo
+  Garden: Ann Kit
+  Garden: Di Eve
+  Garden: Gus Hal
+  Radio: Cy Ida Lev
+```
+
+Both numbers are the ones that `show` takes, also after `fix` or `best`. A swap is only a look, and
+changes no later answer. It's refused if the two are in the same team, or if the result isn't a
+remaining division, and so has no number. The message then says why:
+- A pupil would get a project that they didn't sign up for, or a wish that `--wishes` left out.
+- A pair who must be kept apart would share a team.
+- It would break up a fixed team. `unfix` that first.
+- `best` is on, and the result isn't among the best. Ask `best off` first.
+
+`unfix` and `best off` number the divisions afresh, so your division's number may change.
 
 ## Giving pupils their first wishes
 
@@ -129,6 +154,10 @@ tests show that it holds the right divisions.
   twice*.
 - A draw gives the division for the first random number that's below the count, and every such
   number comes from equally many strings of random bytes. So a draw is fair if those bytes are.
+- A swap gives a remaining division in which the two pupils have changed places, and nobody else has
+  moved. *Provided that no team is listed twice,* it's accepted whenever they're in different teams
+  and such a division remains, and swapping them again gives back the first number. Which reason a
+  refusal gives is only tested, as is that a swap leaves later draws alone.
 - After any questions, what remains is exactly the divisions that have every fixed team, or with
   `best` on, those of them that none of them beats. They keep the diagram's order, so their numbers
   don't depend on the order of the questions. A `fix` is accepted exactly when the team is allowed,
@@ -145,15 +174,15 @@ tests show that it holds the right divisions.
   answered, and the exit code is 3.
 
 **Checked at run time.** The program would stop sooner than break one of these.
-- A division that's shown or drawn places each pupil exactly once, and obeys the sign-ups, the
+- A division that's shown, drawn or swapped places each pupil exactly once, and obeys the sign-ups, the
   limits and the pairs to keep apart. That check is proved to accept just such divisions.
 - Each node is checked as it's made, from which it's proved that no path decides a team twice.
 
 **Only tested:**
 - That the diagram has every allowed division and no other, and the two provisos above. It's
   compared in full with a model on classes of up to 7 pupils, and every path is checked on classes
-  of up to 13. Counts, teams and partners, with `best` on and off, are compared with a plain search
-  on classes of up to 120 (test/reference.py), and counts with formulas on up to 1,000
+  of up to 13. Counts, teams, partners and swaps, with `best` on and off, are compared with a plain
+  search on classes of up to 120 (test/reference.py), and counts with formulas on up to 1,000
   (test/large.py). Large teams with many pairs to keep apart are counted another way on classes of
   up to 80 (test/tight.py).
 - That a class which fits is accepted, and that each question comes to an answer.
@@ -182,7 +211,7 @@ tests show that it holds the right divisions.
 | frontier, headcounts, choices, search | Find the states between the stages, and merge equal ones |
 | diagram, counts | Reduce those to the diagram, and count the endings below each node |
 | filter, lightest, best | Close the edges that lead to a fixed team's rivals, or only to worse divisions |
-| divisions, dice | Number, filter and draw the divisions |
+| divisions, dice, swap | Number, filter and draw the divisions, and find the result of a swap |
 | endings, proofs/ | What a diagram means, and lemmas about it. These aren't compiled |
 | budget, key_table, bitmap_index, edge_stack | The memory limit, a hash table, an index of the teams, and the search's edges |
 | session, main | The questions and the command line |
