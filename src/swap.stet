@@ -40,12 +40,7 @@ spec fn is_swap(divisions: Divisions, from: Int, to: Int, one: PupilId, other: P
   0 <= from < divisions.remaining().size
     and 0 <= to < divisions.remaining().size
     and (every team in before { not (team.members.has(one) and team.members.has(other)) })
-    and (every team in before {
-      any changed in after { is_swapped(team, changed, one, other) }
-    })
-    and every changed in after {
-      any team in before { is_swapped(team, changed, one, other) }
-    }
+    and are_swapped(before, after, one, other)
 }
 
 // With the claims on `swapped_index`, this says that swapping the same two again is accepted, and
@@ -88,12 +83,8 @@ pub fn swapped_index(divisions: Divisions, index: Nat, one: PupilId, other: Pupi
 fn swap_in(team: Team, one: PupilId, other: PupilId) -> Team {
   claim is_swapped(team, result, one, other) and result.members.is_sorted()
 
-  members = team.members.map(pupil => if pupil == one {
-    other
-  } else if pupil == other {
-    one
-  } else {
-    pupil
+  members = team.members.map(pupil => {
+    if pupil == one { other } else if pupil == other { one } else { pupil }
   })
 
   Team { project: team.project, members: members.sorted() }
