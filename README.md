@@ -49,7 +49,7 @@ standard input, one to a line, so you can keep asking without building the diagr
 | `teams all` | Every allowed team, even one that's in no division |
 | `show NUMBER` | The division with this number, from 1 up to the count |
 | `draw` | One remaining division, each as likely as any other. `--seed N` makes draws repeatable |
-| `swap NUMBER PUPIL PUPIL` | What that division becomes if these two change places, under its own number |
+| `swap NUMBER PUPIL PUPIL` | The division with this number, as it would be if these two changed places |
 | `fix PROJECT PUPIL...` | Keeps only the divisions that have this team, and numbers them afresh |
 | `unfix PUPIL` | Releases the fixed team that this pupil is in |
 | `best` | Keeps only the best of the divisions that have every fixed team, and numbers them afresh |

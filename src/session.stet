@@ -15,7 +15,7 @@ const help = """
   show NUMBER           the division with this number, from 1 up to the count
   draw                  one of the remaining divisions, each as likely as any other
   swap NUMBER PUPIL PUPIL
-                        what that division becomes if these two change places. It fixes nothing
+                        the division with this number, as it would be if these two changed places
   fix PROJECT PUPIL...  keep only the divisions that have this team, and number them afresh
   unfix PUPIL           release the fixed team that this pupil is in
   best                  keep only the divisions that meet the pupils' wishes best
