@@ -144,45 +144,42 @@ run for minutes or longer in little memory:
 
 ## What's proved, checked and tested
 
-The proofs start from the finished diagram. They show that the answers are true to it, and the
-tests show that it holds the right divisions.
+The program first builds a diagram of the divisions, and then answers questions from it. The proofs
+show that the answers are true to that diagram. **That it holds the right divisions is only tested:**
+that it has every allowed one and no other, that each places every pupil once, and that no team is
+listed twice. The rules below rely on that.
 
-**Proved,** for every call that returns:
-- The count is exactly how many divisions remain in the diagram, however large that is.
-- `show` accepts just the numbers from 1 up to the count, and each gives the remaining division at
-  that place in one list of them all. No two give the same teams, *provided that no team is listed
-  twice*.
-- A draw gives the division for the first random number that's below the count, and every such
-  number comes from equally many strings of random bytes. So a draw is fair if those bytes are.
-- A swap gives a remaining division in which the two pupils have changed places, and nobody else has
-  moved. *Provided that no team is listed twice,* it's accepted whenever they're in different teams
-  and such a division remains, and swapping them again gives back the first number. Which reason a
-  refusal gives is only tested, as is that a swap leaves later draws alone.
-- After any questions, what remains is exactly the divisions that have every fixed team, or with
-  `best` on, those of them that none of them beats. They keep the diagram's order, so their numbers
-  don't depend on the order of the questions. A `fix` is accepted exactly when the team is allowed,
-  none of its pupils is in a fixed team, and some division has both it and the fixed teams, whether
-  `best` is on or off. These hold *provided that each division in the diagram places every pupil
-  once*. `unfix` releases just that pupil's team.
-- `best` leaves a division whenever there was one, and every one that it leaves gives each wish to
-  the number of pupils that it worked out. Printing those numbers, and the marks, is only tested.
+**Proved,** of each answer as it's worked out, before it's printed:
+- The count is exactly how many divisions remain, however large that is.
+- `show` accepts just the numbers from 1 up to the count. Each remaining division has one of them,
+  and no two numbers give the same teams.
+- Each remaining division is as likely to be drawn as any other, if the random bytes are fair.
+- In a swap's result, the two pupils have changed places and nobody else has moved. A swap is
+  accepted exactly when they're in different teams and the result is a remaining division. Swapping
+  them again gives back the first number.
+- What remains is exactly the divisions that have every fixed team. With `best` on, it's those of
+  them that none of them beats. Their numbers don't depend on the order of the questions.
+- A `fix` is accepted exactly when the team is allowed, none of its pupils is in a fixed team, and
+  some division has both it and the fixed teams. `best` makes no difference to that.
+- `unfix` releases just that pupil's team.
+- `best` leaves a division whenever there was one. Its wish counts are true of each that it leaves.
+- `partners` and `teams` give exactly the pairs and the teams that are in a remaining division.
 - A refused question prints no answer, and leaves the fixed teams, `best` and the divisions as they
   were.
-- Two pupils are partners, and a team is possible, exactly when a remaining division says so.
-- The budget grants memory exactly when it fits. Teams, nodes, counts, hash slots and index words
-  are paid for as they're added. Once a table hasn't fitted, no other is begun, no question is
-  answered, and the exit code is 3.
+- The program keeps its own tally of memory, which includes its teams, nodes and counts. If that
+  would grow too large, no question is answered, and the exit code is 3. That the real memory stays
+  within `--memory` is only tested.
 
-**Checked at run time.** The program would stop sooner than break one of these.
+**Checked on every run.** The program would stop sooner than break one of these.
 - A division that's shown, drawn or swapped places each pupil exactly once, and obeys the sign-ups, the
   limits and the pairs to keep apart. That check is proved to accept just such divisions.
-- Each node is checked as it's made, from which it's proved that no path decides a team twice.
+- No division in the diagram has the same team twice.
 
 **Only tested:**
-- That the diagram has every allowed division and no other, and the two provisos above. It's
-  compared in full with a model on classes of up to 7 pupils, and every path is checked on classes
-  of up to 13. Counts, teams, partners and swaps, with `best` on and off, are compared with a plain
-  search on classes of up to 120 (test/reference.py), and counts with formulas on up to 1,000
+- That the diagram holds the right divisions, and that `teams all` lists just the allowed teams. The
+  diagram is compared in full with a model on classes of up to 7 pupils, and every path is checked on
+  classes of up to 13. Counts, teams, partners and swaps, with `best` on and off, are compared with a
+  plain search on classes of up to 120 (test/reference.py), and counts with formulas on up to 1,000
   (test/large.py). Large teams with many pairs to keep apart are counted another way on classes of
   up to 80 (test/tight.py).
 - That a class which fits is accepted, and that each question comes to an answer.
@@ -193,11 +190,12 @@ tests show that it holds the right divisions.
   memory, on random classes of up to 10 pupils.
 - The same of `--wishes` and the wishes that it leaves out. That its best are the whole class's best
   is tested on the model.
-- Reading the class file and ranking its wishes, finding the names in a question, and printing the
-  answers.
+- Reading the class file and ranking its wishes. Working out what a question asks, and of which
+  pupils. Printing the answers, with their wish counts and marks.
+- Which reason a refusal gives, and that a swap leaves later draws alone.
 - That the random bytes are even, by statistics, and that they differ between runs with no `--seed`.
-- That the whole process stays within `--memory`. That covers paying for the other tables, paying
-  before allocating, and whether the prices match what's really used. test/memory.py,
+- That the whole process stays within `--memory`. That needs the tally to leave nothing out, to
+  count memory before it's taken, and to match what's really used. test/memory.py,
   test/memory_stages.py and slow/memory_random.py measure it at limits up to 1G. It relies on a
   margin for the allocator that was measured on Linux. The program needs about 1 MiB just to refuse
   a class, and questions that are given as arguments aren't counted.
