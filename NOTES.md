@@ -1,11 +1,5 @@
 # Notes
 
-## Open questions
-- What should a `swap` do if its result isn't a remaining division? The ticket doesn't say. Such a
-  result breaks a limit, breaks up a fixed team, or isn't among the best while `best` is on, so it has
-  no number, and rules 2 and 5 rule it out. Today it's refused with the reason. The last two kinds
-  could be shown with no number instead.
-
 ## Rules that must always hold
 1. Every division places each pupil exactly once.
 2. Every division obeys all the limits: pupils only get a project that they signed up for, sizes and
@@ -44,8 +38,8 @@
 - There's no time limit. README.md says which classes can run for long.
 - Toward the memory limit, the program counts as 2 MiB, and each byte of the class file as 32, so a
   limit of 2M or less refuses every class.
-- A line of standard input may be 16 KiB longer than the class file. A longer one ends the run, with
-  exit code 2.
+- A line of standard input may be 16 KiB longer than the class file. That counts up to a line feed,
+  whatever other line breaks come first. A longer one ends the run, with exit code 2.
 - Totals of divisions and of teams are in plain digits, with no commas.
 - A message quotes only the first 200 bytes of a question, or of a name that's wrong.
 - Any of Unicode's line breaks ends a line and its comment, in the class file and among the
