@@ -23,6 +23,7 @@
     remaining division, under the number that `show` takes for it.
 11. Swapping the same two in the result gives back the division that the teacher started from.
 12. A `swap` is only a look. Later answers, seeded draws included, are as if it hadn't been asked.
+13. Every division keeps its number from one version of the program to the next.
 
 ## Other rules
 - A project may have any number of teams, or none, unless its line limits them.

@@ -1,4 +1,6 @@
+import codec
 import random
+import sha256
 import ./budget { TooComplex, max_limit }
 import ./class_file
 import ./helpers { ample_budget, as_model, two_ways_each }
@@ -48,6 +50,17 @@ test "a class is only accepted if there's room to ask it anything" {
 test "each of the model's divisions has exactly one index" {
   class = random_class(each(0..300))
   expect divisions_of(class.file()).list() == class.divisions()
+}
+
+// Teachers write these numbers down. Only record a new hash if the random classes have changed.
+test "each division keeps the number that it had in earlier versions" {
+  var listed = ""
+  for seed in 0..300 {
+    listed.add("{divisions_of(random_class(seed).file()).numbered()}\n")
+  }
+
+  expect codec.hex(sha256.sha256(listed))
+    == "043b1f5e28e71756364ebe1cffb24455d578f8ad0d354c86b4ede87c91f185de"
 }
 
 test "indexes stay apart beyond 64 bits" {
