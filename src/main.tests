@@ -779,3 +779,81 @@ test "both kinds of help have swap" with scenarios {
     expect run_command("--help").stdout.contains("swap")
   })
 }
+
+test "unfix says what a division's number has become, and a refused swap says to ask it"
+    with scenarios {
+  with_tool(() => {
+    write_file("class", twelve)
+    fix = "fix Robots Ann Finn Jo"
+    run = run_command(
+      "class '{fix}' 'show 1' 'unfix Jo 1' 'swap 75 Jo Gus' '{fix}' 'swap 1 Jo Gus'"
+    )
+    expect run.exit_code == 1 and run.stderr.contains("`unfix Jo 1`")
+    expect run.stdout.lines() == [
+      "46 divisions",
+      "Division 1 of 46",
+      "  Robots: Ann Finn Jo",
+      "  Garden: Di Hal Kit",
+      "  Garden: Eve Gus",
+      "  Radio: Bo Cy Ida Lev",
+      "1050 divisions",
+      "Division 1 is now Division 75",
+      "Division 1 of 1050",
+      "  Robots: Ann Finn Gus",
+      "  Garden: Di Hal Kit",
+      "  Garden: Eve Jo",
+      "  Radio: Bo Cy Ida Lev",
+      "46 divisions",
+    ]
+  })
+}
+
+const best_of_twelve = "78 divisions\n  wish 1: 9 pupils\n  wish 2: 3 pupils"
+
+test "best off does the same, even if the number is unchanged" with scenarios {
+  with_tool(() => {
+    write_file("class", twelve)
+    script = "best\nshow 37\nbest off 37\nswap 284 Bo Di\nbest off 284\nbest\nswap 37 Bo Di\n"
+    run = run_command("class", input: script)
+    expect run.exit_code == 1 and run.stderr.contains("`best off 37`")
+    expect run.stdout
+      == printed([
+        best_of_twelve,
+        "Division 37 of 78",
+        "  Robots: Di Finn Gus Jo",
+        "  Garden: Ann (2) Eve",
+        "  Garden: Cy Hal Kit",
+        "  Radio: Bo (2) Ida Lev (2)",
+        "1050 divisions",
+        "Division 37 is now Division 284",
+        "Division 226 of 1050",
+        "  Robots: Bo Finn Gus Jo",
+        "  Garden: Ann Eve",
+        "  Garden: Cy Hal Kit",
+        "  Radio: Di Ida Lev",
+        "1050 divisions",
+        "Division 284 is now Division 284",
+        best_of_twelve,
+      ]).stdout
+  })
+}
+
+test "while best is on, an unfix may leave the division beaten" with scenarios {
+  with_tool(() => {
+    write_file("class", twelve)
+    answers = printed([
+      best_of_twelve,
+      "13 divisions\n  wish 1: 9 pupils\n  wish 2: 3 pupils",
+      best_of_twelve,
+      "Division 3 is now Division 16",
+      "2 divisions\n  wish 1: 8 pupils\n  wish 2: 4 pupils",
+      best_of_twelve,
+      "Division 1 is no longer among the best",
+    ])
+    questions = "best 'fix Garden Cy Eve' 'unfix Eve 3' 'fix Garden Ann Di Gus' 'unfix Di 1'"
+    expect run_command("class {questions} 'best off 79'") == CommandResult {
+      ..refused(1, "best off 79: the divisions are numbered from 1 to 78"),
+      stdout: answers.stdout,
+    }
+  })
+}
