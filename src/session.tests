@@ -1,0 +1,130 @@
+// These tests ask as a teacher would, and go only by what's printed.
+import random { Rng }
+import ./budget { max_limit }
+import ./model { ModelClass, ModelDivision, ModelTeam, crowded_class, random_class, with_swap }
+
+fn session_for(file: Str) -> Session {
+  Session.new(Divisions.new(class_file.parse(file), max_limit), Dice.new(1))
+}
+
+// Returns the lines that the question prints.
+fn Session.ask(edit self, question: Str) -> List<Text> {
+  start = Console.print.calls.size
+  @answer(question)
+  Console.print.calls[start..].map(call => call.args.t)
+}
+
+fn number_in(word: Str) -> Int { word.to_int() else panic("that isn't a number") }
+
+// Reads a division of one of the model's classes, from what `show` or `swap` printed.
+fn read_division(lines: [Text]) -> ModelDivision {
+  lines[1..].map(line => {
+    names = line.replace(":", "")
+      .words()
+      .filter(word => not word.starts_with("("))
+      .map(name => number_in(name[1..]))
+    (names[0], copy names[1..])
+  })
+}
+
+// A session in which some teams are fixed and best may be on, and one of its remaining divisions.
+type Scene { session: Session, fixed: List<ModelTeam>, is_best_on: Bool, number: Int }
+
+fn random_scene(class: ModelClass, all: [ModelDivision], edit rng: Rng) -> Scene? {
+  var session = session_for(class.file())
+  fixed = (try rng.choice(all)).filter(_ => rng.chance(0.5))
+  for (project, members) in fixed {
+    session.answer("fix P{project} {members.map(member => "s{member}").join(" ")}")
+  }
+
+  is_best_on = rng.chance(0.5)
+  count = session.ask(if is_best_on { "best" } else { "count" })[0].cut(' ').0
+  number = 1 + rng.below(number_in(count))
+  Scene { session, fixed, is_best_on, number }
+}
+
+fn some_class(seed: Int) -> ModelClass {
+  if seed % 4 == 0 { crowded_class(seed) } else { random_class(seed) }
+}
+
+test "following the advice on a refused swap leads to that swap of the same division" {
+  var times_advised = List.filled(4, 0)
+  for seed in 0..300 {
+    class = some_class(seed)
+    all = class.divisions()
+    var rng = random.new(seed)
+    scene = random_scene(class, all, edit rng) else continue
+    for one in 0..class.wishes.size {
+      for other in 0..one {
+        var session = copy scene.session, number = scene.number, advised = 0
+        mine = read_division(session.ask("show {number}"))
+        wanted = with_swap(mine, one, other)
+        if not all.has(wanted) or mine.any(team => team.1.has(one) and team.1.has(other)) {
+          continue
+        }
+
+        loop {
+          swapped = session.ask("swap {number} s{one} s{other}") catch e {
+            advice = "{e}".split('`').map(part => "{part}").get(1) else panic("there's no advice")
+            moved = session.ask(advice).reversed()[0]
+            number = number_in(moved.trim_prefix("Division {number} is now Division "))
+            expect read_division(session.ask("show {number}")) == mine
+
+            // At worst, best and a fixed team for each pupil are in the way.
+            advised += 1
+            expect advised <= 3
+            continue
+          }
+
+          expect read_division(swapped) == wanted
+          break
+        }
+
+        times_advised[advised] += 1
+      }
+    }
+  }
+
+  // This would show little if the advice was seldom needed, or never more than once.
+  expect times_advised.all(times => times >= 20)
+}
+
+test "with a number, unfix and best off answer as without, and then say where that division is" {
+  var moved = 0, beaten = 0
+  for seed in 0..300 {
+    class = some_class(seed)
+    all = class.divisions()
+    var rng = random.new(seed)
+    scene = random_scene(class, all, edit rng) else continue
+    var changes: List<(Text, List<ModelDivision>)> = [("best off", with_teams(all, scene.fixed))]
+    for team in scene.fixed {
+      eligible = with_teams(all, scene.fixed.filter(other => other != team))
+      remaining = if scene.is_best_on { class.best(eligible) } else { eligible }
+      changes.push(("unfix s{team.1[rng.below(team.1.size)]}", remaining))
+    }
+
+    for (question, remaining) in changes {
+      var plain = copy scene.session, session = copy scene.session
+      mine = read_division(plain.ask("show {scene.number}"))
+      var expected = plain.ask(question)
+      if remaining.has(mine) {
+        var number = 1
+        while read_division(plain.ask("show {number}")) != mine { number += 1 }
+        expected.push("Division {scene.number} is now Division {number}")
+        moved += Int(number != scene.number)
+      } else {
+        expected.push("Division {scene.number} is no longer among the best")
+        beaten += 1
+      }
+
+      expect session.ask("{question} {scene.number}") == expected
+      for later in ["count", "teams", "draw"] { expect session.ask(later) == plain.ask(later) }
+    }
+  }
+
+  expect moved >= 50 and beaten >= 20
+}
+
+fn with_teams(all: [ModelDivision], teams: [ModelTeam]) -> List<ModelDivision> {
+  all.filter(division => teams.all(team => division.has(team)))
+}
