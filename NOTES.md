@@ -24,6 +24,8 @@
 11. Swapping the same two in the result gives back the division that the teacher started from.
 12. A `swap` is only a look. Later answers, seeded draws included, are as if it hadn't been asked.
 13. Every division keeps its number from one version of the program to the next.
+14. The new number that `unfix PUPIL NUMBER` or `best off NUMBER` gives shows exactly the teams that
+    the old one did.
 
 ## Other rules
 - A project may have any number of teams, or none, unless its line limits them.
@@ -74,3 +76,6 @@
   in the "same team", a team that isn't allowed, a fixed team that would be broken up, and a result
   that isn't among the best. If a pupil would get a wish that `--wishes` left out, that reason names
   `--wishes`.
+- With a number, `unfix` and `best off` print what they do without one, and then one more line, even
+  if the number is unchanged. A bad number is refused as it is by `show`, ahead of any other reason.
+- If both pupils in a refused `swap` are in fixed teams, it names the one who is listed first.

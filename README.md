@@ -52,8 +52,10 @@ standard input, one to a line, so you can keep asking without building the diagr
 | `swap NUMBER PUPIL PUPIL` | The division with this number, as it would be if these two changed places |
 | `fix PROJECT PUPIL...` | Keeps only the divisions that have this team, and numbers them afresh |
 | `unfix PUPIL` | Releases the fixed team that this pupil is in |
+| `unfix PUPIL NUMBER` | The same, and says which number this division then has |
 | `best` | Keeps only the best of the divisions that have every fixed team, and numbers them afresh |
 | `best off` | Ends that, and brings back the earlier numbers. A run starts with it off |
+| `best off NUMBER` | The same, and says which number this division then has |
 | `help` | This list |
 
 The exit code is 1 for a question that's refused, 2 for a bad class file or option or for input that
@@ -81,10 +83,25 @@ changes no later answer. It's refused if the two are in the same team, or if the
 remaining division, and so has no number. The message then says why:
 - A pupil would get a project that they didn't sign up for, or a wish that `--wishes` left out.
 - A pair who must be kept apart would share a team.
-- It would break up a fixed team. `unfix` that first.
-- `best` is on, and the result isn't among the best. Ask `best off` first.
+- It would break up a fixed team.
+- `best` is on, and the result isn't among the best.
 
-`unfix` and `best off` number the divisions afresh, so your division's number may change.
+For the last two it also names the question to ask next: `best off` if `best` is on, and otherwise
+`unfix`. Those number the divisions afresh, so give them your division's number, and they say what it
+has become.
+
+```
+$ tmp/teams examples/class.txt 'fix Robots Ann Finn Jo' 'swap 1 Jo Gus'
+46 divisions
+teams: swap 1 Jo Gus: Jo is in a fixed team. Ask `unfix Jo 1`, and then swap in the division that it names
+$ tmp/teams examples/class.txt 'fix Robots Ann Finn Jo' 'unfix Jo 1'
+46 divisions
+1050 divisions
+Division 1 is now Division 75
+```
+
+So `swap 75 Jo Gus` is the swap that you wanted. While `best` is on, an `unfix` can bring back
+divisions that beat yours, and then it says `Division 1 is no longer among the best`.
 
 ## Giving pupils their first wishes
 

@@ -700,9 +700,12 @@ test "a swap takes and gives numbers of any size" with scenarios {
   })
 }
 
+const then_swap = "and then swap in the division that it names"
+
 test "a swap that's refused gives the reason, whichever name is first" with scenarios {
   with_tool(() => {
     write_file("class", twelve)
+    fixed = "Jo is in a fixed team"
     for (setup, number, names, reason) in [
       ("'show 500'", "500", ("Bo", "Gus"), "they're already in the same team"),
       ("'fix Robots Ann Finn Jo'", "47", ("Cy", "Gus"), "the divisions are numbered from 1 to 46"),
@@ -715,8 +718,14 @@ test "a swap that's refused gives the reason, whichever name is first" with scen
       ("count", "500", ("Kit", "Ida"), "Ida didn't sign up for Garden"),
       ("count", "500", ("Ann", "Gus"), "Ann and Bo must be kept apart"),
       ("count", "500", ("Di", "Hal"), "Eve and Hal must be kept apart"),
-      ("'fix Robots Ann Finn Jo'", "6", ("Jo", "Gus"), "Jo is in a fixed team"),
-      ("'fix Robots Ann Finn Jo' best", "1", ("Jo", "Gus"), "Jo is in a fixed team"),
+      ("'fix Robots Ann Finn Jo'", "06", ("jo", "Gus"), "{fixed}. Ask `unfix Jo 6`, {then_swap}"),
+      ("'fix Robots Ann Finn Jo'", "6", ("Jo", "Gus"), "{fixed}. Ask `unfix Jo 6`, {then_swap}"),
+      (
+        "'fix Robots Ann Finn Jo' best",
+        "1",
+        ("Jo", "Gus"),
+        "{fixed}. Ask `best off 1`, {then_swap}",
+      ),
     ] {
       stdout = run_command("class {setup}").stdout
       for (one, other) in [names, (names.1, names.0)] {
@@ -752,7 +761,7 @@ test "a swap can't leave the best divisions, or use a wish that was left out" wi
       ..refused(
         1,
         "swap 1 Ann Bo: the result isn't one of the best divisions, "
-          + "so it has no number while best is on",
+          + "so it has no number while best is on. Ask `best off 1`, {then_swap}",
       ),
       stdout: "1 division\n  wish 1: 2 pupils\n",
     }
@@ -855,5 +864,42 @@ test "while best is on, an unfix may leave the division beaten" with scenarios {
       ..refused(1, "best off 79: the divisions are numbered from 1 to 78"),
       stdout: answers.stdout,
     }
+  })
+}
+
+test "a bad number is refused as show refuses it, ahead of any other reason" with scenarios {
+  with_tool(() => {
+    write_file("odd", one_project(5, "size 2"))
+    for question in ["unfix Ann", "unfix Bo", "unfix Ed", "best off"] {
+      for number in ["0", "3", "-1", "one", "18446744073709551617"] {
+        expect run_command("four 'fix Robots Bo Di' '{question} {number}'") == CommandResult {
+          ..refused(1, "{question} {number}: the divisions are numbered from 1 to 2"),
+          stdout: "2 divisions\n",
+        }
+      }
+
+      expect run_command("odd '{question} 1'")
+        == refused(1, "{question} 1: the class has no divisions")
+    }
+
+    expect run_command("four 'unfix Ann 1'") == refused(1, "unfix Ann 1: Ann isn't in a fixed team")
+    expect run_command("four 'unfix Ed 1'")
+      == refused(1, "unfix Ed 1: no pupil called Ed has been listed")
+  })
+}
+
+test "a division is followed whatever the size of its number" with scenarios {
+  with_tool(() => {
+    // A pupil's project is one bit of the index, and the first pupil's is the highest.
+    write_file("class", two_ways_each(70))
+    expect run_command("class 'fix Music s0' 'unfix s0 0100000000000000000000'").stdout
+      .ends_with("Division 100000000000000000000 is now Division 690295810358705651712\n")
+  })
+}
+
+test "the help says that unfix and best off take a number" with scenarios {
+  with_tool(() => {
+    help = run_command("four help").stdout
+    expect help.contains("unfix PUPIL NUMBER") and help.contains("best off NUMBER")
   })
 }

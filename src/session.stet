@@ -18,8 +18,10 @@ const help = """
                         the division with this number, as it would be if these two changed places
   fix PROJECT PUPIL...  keep only the divisions that have this team, and number them afresh
   unfix PUPIL           release the fixed team that this pupil is in
+  unfix PUPIL NUMBER    the same, and say which number this division then has
   best                  keep only the divisions that meet the pupils' wishes best
   best off              go back to all the divisions that have the fixed teams
+  best off NUMBER       the same, and say which number this division then has
 
   To use only each pupil's first N wishes, start the program with --wishes N.
   """
@@ -67,8 +69,10 @@ pub fn Session.answer(edit self, question: Str) {
     ["swap", number, _, _] => @swap(number, words[2..])
     ["fix", project, _, ..] => @fix(project, words[2..])
     ["unfix", pupil] => @unfix(pupil)
+    ["unfix", pupil, number] => @follow(number, :unfix(pupil))
     ["best"] => @set_best(true)
     ["best", "off"] => @set_best(false)
+    ["best", "off", number] => @follow(number, :best_off)
     else => fail QuestionError.unknown_question
   }
 }
@@ -131,6 +135,8 @@ fn Session.parse_index(self, digits: Str) -> Nat {
   index
 }
 
+fn number_of(index: Nat) -> Nat { index.add(Nat.from_u64(1)) }
+
 fn Session.draw(edit self) {
   // The dice choose among all the remaining divisions, and nothing else does.
   claim before Dice.below(_, limit) { limit.value() == (old @divisions).remaining().size }
@@ -153,7 +159,7 @@ fn Session.swap(self, digits: Str, names: [Str]) {
   start = @parse_index(digits)
   pair = @divisions.class.find_pupils(names)
   index = swapped_index(@divisions, start, pair[0], pair[1]) catch e {
-    fail QuestionError.refused_change(@explain_swap(e))
+    fail QuestionError.refused_change(@explain_swap(e, start))
   }
 
   @print_division(index)
@@ -161,7 +167,7 @@ fn Session.swap(self, digits: Str, names: [Str]) {
 
 fn Session.print_division(self, index: Nat) {
   teams = @divisions.at(index)
-  Console.print("Division {index.add(Nat.from_u64(1))} of {@divisions.count()}")
+  Console.print("Division {number_of(index)} of {@divisions.count()}")
   for team in teams {
     Console.print("  {@describe(team, marks_wishes: @divisions.is_best_on())}")
   }
@@ -185,6 +191,29 @@ fn Session.set_best(edit self, is_on: Bool) {
   @print_count()
 }
 
+// A question that brings divisions back, and so numbers them afresh.
+type Release = unfix(pupil: Str) | best_off
+
+// Answers it, and then says what has become of the division that had this number.
+fn Session.follow(edit self, digits: Str, release: Release) {
+  start = @parse_index(digits)
+  teams = @divisions.at(start)
+  match release {
+    :unfix(pupil) => @unfix(pupil)
+    :best_off => @set_best(false)
+  }
+
+  print_new_number(start, @divisions.index_of(teams))
+}
+
+fn print_new_number(from: Nat, to: Nat?) {
+  if to is some(index) {
+    Console.print("Division {number_of(from)} is now Division {number_of(index)}")
+  } else {
+    Console.print("Division {number_of(from)} is no longer among the best")
+  }
+}
+
 fn Session.explain(self, refusal: FixError) -> Text {
   match refusal {
     :not_allowed(fault) => @explain_fault(fault, "that project")
@@ -194,13 +223,24 @@ fn Session.explain(self, refusal: FixError) -> Text {
   }
 }
 
-fn Session.explain_swap(self, refusal: SwapError) -> Text {
+fn Session.explain_swap(self, refusal: SwapError, start: Nat) -> Text {
   match refusal {
     :same_team => "they're already in the same team"
     :not_allowed(project, fault) => @explain_fault(fault, @divisions.class.projects[project].name)
-    :in_fixed_team(pupil) => "{@name(pupil)} is in a fixed team"
-    :not_best => "the result isn't one of the best divisions, so it has no number while best is on"
+    :in_fixed_team(pupil) => {
+      // With best on, an unfix could leave the division beaten, and with no number.
+      next = if @divisions.is_best_on() { "best off" } else { "unfix {@name(pupil)}" }
+      "{@name(pupil)} is in a fixed team. {advice(next, start)}"
+    }
+    :not_best => {
+      "the result isn't one of the best divisions, so it has no number while best is on. "
+        + advice("best off", start)
+    }
   }
+}
+
+fn advice(question: Str, start: Nat) -> Text {
+  "Ask `{question} {number_of(start)}`, and then swap in the division that it names"
 }
 
 fn Session.explain_fault(self, fault: TeamFault, project: Str) -> Text {

@@ -7,11 +7,18 @@ fn session_for(file: Str) -> Session {
   Session.new(Divisions.new(class_file.parse(file), max_limit), Dice.new(1))
 }
 
+type Screen { lines: List<Text> = [] }
+
+Screen is Console {
+  fn print(edit self, line: Str) { @lines.push(line) }
+  fn line(edit self, line: LogLine) { @lines.push("{line}") }
+}
+
 // Returns the lines that the question prints.
 fn Session.ask(edit self, question: Str) -> List<Text> {
-  start = Console.print.calls.size
-  @answer(question)
-  Console.print.calls[start..].map(call => call.args.t)
+  var screen = Screen {}
+  with Console = edit screen { @answer(question) }
+  screen.lines
 }
 
 fn number_in(word: Str) -> Int { word.to_int() else panic("that isn't a number") }
@@ -34,7 +41,7 @@ fn random_scene(class: ModelClass, all: [ModelDivision], edit rng: Rng) -> Scene
   var session = session_for(class.file())
   fixed = (try rng.choice(all)).filter(_ => rng.chance(0.5))
   for (project, members) in fixed {
-    session.answer("fix P{project} {members.map(member => "s{member}").join(" ")}")
+    _ = session.ask("fix P{project} {members.map(member => "s{member}").join(" ")}")
   }
 
   is_best_on = rng.chance(0.5)

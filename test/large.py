@@ -81,6 +81,11 @@ code, lines = ask(halves, f"show {comb(24, 12)}", f"swap {comb(24, 12)} s0 s23",
 before, after = ([set(line.split()) for line in lines[at : at + 2]] for at in [1, 4])
 check((code, after), (0, [team ^ {"s0", "s23"} for team in before]))
 
+# With one of its teams fixed, it's the only division, and an unfix finds it again.
+team = sorted(before[0] - {"P0:"})
+code, lines = ask(halves, f"fix P0 {' '.join(team)}", f"unfix {team[0]} 1", seconds=60)
+check((code, lines[-1]), (0, f"Division 1 is now Division {comb(24, 12)}"))
+
 # A whole school, whose count has 478 digits.
 school = class_file(["size 1"] * 3, [[0, 1, 2]] * 1000)
 check(ask(school, "count"), counts(3**1000))

@@ -17,8 +17,17 @@ measure("choices", class_file(["size 10 teams 1"] * 2, [[0, 1]] * 20), 128 * MIB
 measure("wishes", class_file(["size 1"] * 500, [range(500)] * 200), 128 * MIB, True)
 measure("blank-lines", class_file(["size 1"], [[0]]) + "\n" * 1_100_000, 64 * MIB, True)
 
-# A swap holds several copies of a division, which is largest when everyone works alone.
-measure("swap", class_file(["size 1"] * 2, [[0, 1]] * 3000), 128 * MIB, True, ["swap 2 s0 s2999"])
+# These hold several copies of a division, which is largest when everyone works alone.
+alone = class_file(["size 1"] * 2, [[0, 1]] * 3000)
+measure("swap", alone, 128 * MIB, True, ["swap 2 s0 s2999"])
+measure("follow", alone, 128 * MIB, True, ["fix P1 s0", "best", "unfix s0 1", "best off 1"])
+
+# The advice on a refused swap has a pupil's name in full, and so does the reason.
+name = "n" * MIB
+write("long-name", class_file(["size 1"] * 2, [[0, 1]] * 2).replace("s0", name))
+script = f"fix P0 {name}\nswap 2 {name} s1\n".encode()
+run = run_within("long-name", 35 * MIB, script=script)
+check((run.returncode, f"`unfix {name} 2`".encode() in run.stderr), (1, True))
 
 # A file that's given in place of the questions may be one long line.
 write("pair", class_file(["size 2"], [[0]] * 2))
