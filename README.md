@@ -179,6 +179,8 @@ listed twice. The rules below rely on that.
 - A `fix` is accepted exactly when the team is allowed, none of its pupils is in a fixed team, and
   some division has both it and the fixed teams. `best` makes no difference to that.
 - `unfix` releases just that pupil's team.
+- The new number that `unfix` or `best off` gives has exactly the teams that the old one had. It
+  gives none only if `best` is on and the division is no longer among the best.
 - `best` leaves a division whenever there was one. Its wish counts are true of each that it leaves.
 - `partners` and `teams` give exactly the pairs and the teams that are in a remaining division.
 - A refused question prints no answer, and leaves the fixed teams, `best` and the divisions as they
@@ -210,6 +212,8 @@ listed twice. The rules below rely on that.
 - Reading the class file and ranking its wishes. Working out what a question asks, and of which
   pupils. Printing the answers, with their wish counts and marks.
 - Which reason a refusal gives, and that a swap leaves later draws alone.
+- That `unfix` and `best off` do the same with a good number as with none, and that following the
+  advice on a refused swap leads to that swap of the same division.
 - That the random bytes are even, by statistics, and that they differ between runs with no `--seed`.
 - That the whole process stays within `--memory`. That needs the tally to leave nothing out, to
   count memory before it's taken, and to match what's really used. test/memory.py,

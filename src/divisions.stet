@@ -442,6 +442,13 @@ pub fn Divisions.fix(edit self, team: Team) {
   }
 }
 
+// Each division that remained before still does, unless best is on and leaves it out.
+pub spec fn Divisions.has_lost_none(self, before: Divisions) -> Bool {
+  every division in before.remaining() {
+    @remaining().has(division) or (@is_best_on() and @eligible().has(division))
+  }
+}
+
 // Releases the fixed team that has this pupil, and no other.
 pub fn Divisions.unfix(edit self, pupil: PupilId) {
   claim match (old @fixed).find_where(team => team.members.has(pupil)) {
@@ -450,6 +457,7 @@ pub fn Divisions.unfix(edit self, pupil: PupilId) {
   }
 
   claim @is_best_on() == (old self).is_best_on()
+  claim @has_lost_none(old self) by { fewer_fixed(old self, self) }
 
   position = @fixed.find_where(team => team.members.has(pupil)) else fail FixError.not_fixed(pupil)
   @narrow(@fixed[..position] + @fixed[position + 1..], @is_best_on())
@@ -458,6 +466,7 @@ pub fn Divisions.unfix(edit self, pupil: PupilId) {
 // While this is on, only the best remain, of the divisions that have every fixed team.
 pub fn Divisions.set_best(edit self, is_on: Bool) {
   claim @is_best_on() == is_on and @fixed == old @fixed
+  claim @has_lost_none(old self) by { fewer_fixed(old self, self) }
 
   @narrow(@fixed, is_on)
 }

@@ -135,7 +135,11 @@ fn Session.parse_index(self, digits: Str) -> Nat {
   index
 }
 
-fn number_of(index: Nat) -> Nat { index.add(Nat.from_u64(1)) }
+fn number_of(index: Nat) -> Nat {
+  claim result.value() == index.value() + 1
+
+  index.add(Nat.from_u64(1))
+}
 
 fn Session.draw(edit self) {
   // The dice choose among all the remaining divisions, and nothing else does.
@@ -196,14 +200,46 @@ type Release = unfix(pupil: Str) | best_off
 
 // Answers it, and then says what has become of the division that had this number.
 fn Session.follow(edit self, digits: Str, release: Release) {
+  claim before print_new_number(from, to) {
+    Nat.parse_decimal(digits, digits.size) is some(number)
+      and number.value() == from.value() + 1
+      and last Session.index_after(_, _, start) returned found
+      and start == from
+      and found == to
+  }
+
   start = @parse_index(digits)
-  teams = @divisions.at(start)
+  print_new_number(start, @index_after(release, start))
+}
+
+// Answers it, and returns the new index of the division that had this one.
+fn Session.index_after(edit self, release: Release, index: Nat) -> Nat? {
+  claim if succeeds {
+    is_followed(old @divisions, @divisions, index.value(), result)
+  }
+
+  teams = @divisions.at(index)
   match release {
     :unfix(pupil) => @unfix(pupil)
     :best_off => @set_best(false)
   }
 
-  print_new_number(start, @divisions.index_of(teams))
+  @divisions.index_of(teams)
+}
+
+// The new index has exactly the teams that the old one had. There's none only if best is on, and
+// the division is no longer among the best.
+spec fn is_followed(before: Divisions, after: Divisions, from: Int, to: Nat?) -> Bool {
+  division = before.remaining().get(from) else return false
+  match to {
+    some(index) => after.has_just(before.teams_at(from), index.value())
+    none => {
+      not after.lists_teams_once()
+        or (after.is_best_on()
+          and after.eligible().has(division)
+          and not after.remaining().has(division))
+    }
+  }
 }
 
 fn print_new_number(from: Nat, to: Nat?) {

@@ -118,3 +118,13 @@ proof fn one_more_fixed(before: Divisions, after: Divisions, team: Team, sorted:
     )
   }
 }
+
+proof fn fewer_fixed(before: Divisions, after: Divisions) {
+  require identical(after.diagram, before.diagram)
+  require every team in after.fixed { before.fixed.has(team) }
+  claim after.has_lost_none(before)
+
+  prove every division in before.remaining() { before.eligible().has(division) }
+  prove every id, is_open in before.filter.is_open { after.filter.is_open[id] or not is_open }
+  prove every division in before.eligible() { after.eligible().has(division) }
+}
