@@ -903,3 +903,37 @@ test "the help says that unfix and best off take a number" with scenarios {
     expect help.contains("unfix PUPIL NUMBER") and help.contains("best off NUMBER")
   })
 }
+
+test "a name that's pasted with a zero-width space isn't a second pupil" with scenarios {
+  with_tool(() => {
+    write_file("class", "project P size 1-2\npupil Ann wants P\npupil Ann\u{200b} wants P\n")
+    expect run_command("class count") == refused(2, "class: line 3: Ann\u{200b} is named twice")
+  })
+}
+
+test "a name is found with or without such marks, and prints as it was listed" with scenarios {
+  with_tool(() => {
+    write_file(
+      "class",
+      """
+        project Play size 1-2
+        pupil Ann\u{200b} wants Play
+        pupil Bo wants Pl\u{ad}ay
+        pupil Cy wants Play
+        apart Ann Bo
+        """,
+    )
+    expect run_command("class count 'partners Ann \u{2060}Cy'")
+      == printed(["3 divisions", "Ann\u{200b}: Cy", "Cy: Ann\u{200b} Bo"])
+  })
+}
+
+test "a name that has nothing but such marks can't be listed" with scenarios {
+  with_tool(() => {
+    for line in ["pupil \u{200b} wants Robots", "project \u{ad}\u{feff} size 1"] {
+      write_file("class", "{four}\n{line}")
+      expect run_command("class count")
+        == refused(2, "class: line 8: a name has only invisible characters")
+    }
+  })
+}
