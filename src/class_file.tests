@@ -1,6 +1,6 @@
 import random
 import ./class { Pupil }
-import ./helpers { line_endings }
+import ./helpers { invisible_marks, line_endings, with_marks }
 import ./model { random_class }
 
 const sample = """
@@ -77,3 +77,56 @@ test refusal {
 
 expect parse("project Art size 1 teams 0\npupil Ann wants Art Art") fails :bad_line(2, _)
 expect parse("project Art size 2") fails :no_pupils
+
+test "however a name is spelled, it can be listed only once, and means the same everywhere" {
+  var rng = random.new(each(0..50))
+
+  // A mark mustn't come between a letter and its accent, or keep a space from being trimmed.
+  spellings = ["Zoë", "ZOË", "zoe\u{308}", "Zoë\u{a0}"]
+  names = List.filled_by(3, _ => with_marks(spellings[rng.below(spellings.size)], edit rng))
+  (listed, used, again) = (names[0], names[1], names[2])
+  file = """
+    project Art size 1
+    project {listed} size 1
+    pupil Bo wants Art
+    pupil {listed} wants {used}
+    apart Bo {used}
+    """
+
+  parsed = parse(file)
+  expect parsed.projects[1].name == listed
+  expect parsed.pupils[1] == Pupil { name: listed, projects: [1], apart_from: [0] }
+  expect parsed.find_project(again) == 1 and parsed.find_pupil(again) == 1
+  for line in [
+    "project {again} size 1",
+    "pupil {again} wants Art",
+    "pupil Cy wants {used} {again}",
+    "apart {used} {again}",
+  ] {
+    expect parse("{file}\n{line}") fails :bad_line(6, reason) and reason == "{again} is named twice"
+  }
+}
+
+test "a name needs more than invisible marks" {
+  name = invisible_marks[each(0..6)] + each("", "\u{200b}", "\u{feff}\u{ad}")
+  for line in ["project {name} size 1", "pupil {name} wants Robots"] {
+    expect refusal(line) == "a name has only invisible characters"
+  }
+}
+
+test "other names that look alike are different" {
+  (one, other) = each(
+    ("Ann", "\u{410}nn"),  // That's a Cyrillic A.
+    ("Ann", "\u{ff21}nn"),
+    ("Ann", "Ann\u{2061}"),
+    ("Ann", "Ann\u{fe0f}"),
+    ("Jo-Ann", "Jo\u{2011}Ann"),
+    ("Jo-Ann", "Jo\u{ad}Ann"),
+    ("İpek", "ipek"),
+    ("İpek", "Ipek"),
+    ("Işık", "IŞIK"),
+    ("Işık", "Işik"),
+  )
+
+  expect parse("project P size 1\npupil {one} wants P\npupil {other} wants P").pupils.size == 2
+}

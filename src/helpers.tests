@@ -1,3 +1,4 @@
+import random { Rng }
 import ./budget { Budget, max_limit }
 import ./class_file
 import ./diagram { Diagram, Node, complete, dead_end }
@@ -18,6 +19,27 @@ pub const line_endings: List<Text> = [
   "\u{2028}",
   "\u{2029}",
 ]
+
+// The characters that make no difference to a name.
+pub const invisible_marks: List<Text> = [
+  "\u{ad}",
+  "\u{200b}",
+  "\u{200c}",
+  "\u{200d}",
+  "\u{2060}",
+  "\u{feff}",
+]
+
+// Returns the name with some of those before, between and after its characters.
+pub fn with_marks(name: Str, edit rng: Rng) -> Text {
+  var marked = ""
+  for piece in name.char_list().map(c => "{c}") + [""] {
+    while rng.chance(0.3) { marked.add(invisible_marks[rng.below(invisible_marks.size)]) }
+    marked.add(piece)
+  }
+
+  marked
+}
 
 pub fn ample_budget() -> Budget { Budget.new(max_limit) }
 

@@ -1,6 +1,7 @@
 // These tests ask as a teacher would, and go only by what's printed.
 import random { Rng }
 import ./budget { max_limit }
+import ./helpers { with_marks }
 import ./model { ModelClass, ModelDivision, ModelTeam, crowded_class, random_class, with_swap }
 
 fn session_for(file: Str) -> Session {
@@ -134,4 +135,25 @@ test "with a number, unfix and best off answer as without, and then say where th
 
 fn with_teams(all: [ModelDivision], teams: [ModelTeam]) -> List<ModelDivision> {
   all.filter(division => teams.all(team => division.has(team)))
+}
+
+test "invisible marks in a question's names make no difference to its answer" {
+  var rng = random.new(each(0..20))
+  file =
+    "project Art size 1-2\n" + ["Ann", "Bo", "Cy"].map(name => "pupil {name} wants Art\n").join("")
+  var plain = session_for(file), pasted = session_for(file)
+  for question in [
+    "partners Ann Bo",
+    "swap 2 Ann Cy",
+    "fix Art Ann Bo",
+    "unfix Bo",
+    "fix Art Cy",
+    "unfix Cy 1",
+  ] {
+    marked = question.words().map(word => {
+      if word[0] is 'A'..='Z' { with_marks(word, edit rng) } else { "{word}" }
+    })
+
+    expect pasted.ask(marked.join(" ")) == plain.ask(question)
+  }
 }
