@@ -44,7 +44,7 @@ pub type Class {
   pupil_ids: Map<Text, PupilId> = Map(),
 }
 
-pub type NameError = unknown_project(Text) | unknown_pupil(Text) | repeated(Text)
+pub type NameError = unknown_project(Text) | unknown_pupil(Text) | repeated(Text) | invisible
 
 NameError is Shown {
   fn text(self) -> Text {
@@ -52,6 +52,7 @@ NameError is Shown {
       :unknown_project(name) => "no project called {excerpt(name)} has been listed"
       :unknown_pupil(name) => "no pupil called {excerpt(name)} has been listed"
       :repeated(name) => "{excerpt(name)} is named twice"
+      :invisible => "a name has only invisible characters"
     }
   }
 }
@@ -63,17 +64,38 @@ pub fn excerpt(input: Str) -> Text {
   if input.size > excerpt_bytes { "{input.first_bytes(excerpt_bytes)}..." } else { input }
 }
 
+// These can't be seen, and often come along with pasted text.
+fn is_invisible(c: Char) -> Bool {
+  c is '\u{ad}' | '\u{200b}'..='\u{200d}' | '\u{2060}' | '\u{feff}'
+}
+
+// Two names mean the same if they have the same key. The invisible characters go first, since one
+// could come between a letter and its accent.
+fn key_of(name: Str) -> Text {
+  var visible = ""
+  for c in name.chars {
+    if not is_invisible(c) { visible.push_char(c) }
+  }
+
+  unicode.name_key(visible)
+}
+
+fn key_to_list(name: Str) -> Text {
+  if unicode.trim_where(name, is_invisible).is_empty() { fail NameError.invisible }
+  key_of(name)
+}
+
 pub fn Class.new(wish_limit: Size) -> Class { Class { wish_limit } }
 
 pub fn Class.add_project(edit self, take project: Project) {
-  key = unicode.name_key(project.name)
+  key = key_to_list(project.name)
   if @project_ids.has(key) { fail NameError.repeated(project.name) }
   @project_ids[key] = u32(@projects.size)
   @projects.push(project)
 }
 
 pub fn Class.add_pupil(edit self, name: Str, project_names: [Str]) {
-  key = unicode.name_key(name)
+  key = key_to_list(name)
   if @pupil_ids.has(key) { fail NameError.repeated(name) }
   wishes = find_distinct(project_names, project => @find_project(project))
   ranked = wishes.filter(project => not @projects[project].is_closed())
@@ -96,11 +118,11 @@ pub fn Class.most_wishes(self) -> Size {
 }
 
 pub fn Class.find_project(self, name: Str) -> ProjectId {
-  @project_ids.get(unicode.name_key(name)) else fail NameError.unknown_project(name)
+  @project_ids.get(key_of(name)) else fail NameError.unknown_project(name)
 }
 
 pub fn Class.find_pupil(self, name: Str) -> PupilId {
-  @pupil_ids.get(unicode.name_key(name)) else fail NameError.unknown_pupil(name)
+  @pupil_ids.get(key_of(name)) else fail NameError.unknown_pupil(name)
 }
 
 pub fn Class.find_pupils(self, names: [Str]) -> List<PupilId> {

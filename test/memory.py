@@ -43,6 +43,7 @@ for limit, padding in [(4 * MIB, 0), (4 * MIB, 60 * KIB), (40 * MIB, MIB)]:
         (b"partners ", b"\xff", 1),
         (b"partners ", b"\x01", 1),
         (b"partners ", "\u0390".encode(), 1),
+        (b"partners s0", "\u00ad".encode(), 0),
         (b"show ", b"9", 1),
         (b"swap 1 s0 ", b"\xff", 1),
     ]:
