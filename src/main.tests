@@ -937,3 +937,11 @@ test "a name that has nothing but such marks can't be listed" with scenarios {
     }
   })
 }
+
+test "a huge least number of teams leaves no divisions" with scenarios {
+  with_tool(() => {
+    write_file("class", "project P size 1 teams 999999999999999\npupil Ann wants P\n")
+    expect run_command("class count 'teams all' best")
+      == printed(["0 divisions", "P: Ann", "1 team", "0 divisions"])
+  })
+}
