@@ -4,7 +4,7 @@ import sha256
 import ./budget { TooComplex, max_limit }
 import ./class_file
 import ./helpers { ample_budget, as_model, two_ways_each }
-import ./model { ModelClass, ModelDivision, ModelTeam, crowded_class, random_class }
+import ./model { ModelClass, ModelDivision, ModelProject, ModelTeam, crowded_class, random_class }
 
 fn divisions_of(file: Str) -> Divisions { Divisions.new(class_file.parse(file), max_limit) }
 
@@ -61,6 +61,29 @@ test "each division keeps the number that it had in earlier versions" {
 
   expect codec.hex(sha256.sha256(listed))
     == "043b1f5e28e71756364ebe1cffb24455d578f8ad0d354c86b4ede87c91f185de"
+}
+
+test "every range that's accepted has its plain meaning, however large" {
+  huge = (1 << each(7..=56)) + each(-1, 0, 1)
+  if huge > Size.largest() { return }
+  var rng = random.new(huge)
+  for position in 0..4 {
+    var class = random_class(rng.below(1000), most_pupils: 5)
+    edit project = class.projects[rng.below(class.projects.size)]
+    top = [huge, Size.largest()][rng.below(2)]
+    match position {
+      0 => project.most_size = huge
+      1 => project = ModelProject { ..project, least_size: huge, most_size: top }
+      2 => project.team_count = (rng.below(3), huge)
+      else => project.team_count = (huge, top)
+    }
+
+    var divisions = divisions_of(class.file())
+    expect divisions.list() == class.divisions()
+    expect divisions.teams(only_possible: false) == class.teams()
+    divisions.set_best(true)
+    expect divisions.list() == class.best(class.divisions())
+  }
 }
 
 test "indexes stay apart beyond 64 bits" {

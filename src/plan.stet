@@ -61,6 +61,15 @@ pub fn Plan.into_teams(take self) -> TeamList { take @teams }
 
 // Returns the limits on a project's number of teams, or none if its pupils couldn't break them.
 fn quota(project: Project, sign_ups: Size) -> Limits? {
+  claim never panics
+
+  // Of the numbers of teams that the pupils could form, it allows just those that the project does.
+  claim every count in 0..=sign_ups / project.team_size.least {
+    limits = result else any_number
+    (limits.least <= count <= limits.most)
+      == (project.team_count.least <= count <= project.team_count.most)
+  }
+
   limits = project.team_count
   if limits.most < sign_ups / project.team_size.least { return limits }
   if limits.least > 0 { return Limits { ..any_number, least: limits.least } }
