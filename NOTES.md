@@ -26,9 +26,12 @@
 13. Every division keeps its number from one version of the program to the next.
 14. The new number that `unfix PUPIL NUMBER` or `best off NUMBER` gives shows exactly the teams that
     the old one did.
+15. No class file or question crashes the program.
 
 ## Other rules
 - A project may have any number of teams, or none, unless its line limits them.
+- A range's numbers may be up to 2^56, and have their plain meaning however large they are. A larger
+  one is refused as a bad range.
 - A project whose limit is `teams 0` or `teams 0-0` is closed, and has no allowed teams. One with
   `teams 0-1` isn't. Beyond their bytes in the class file, neither a closed project nor the wishes
   for it make a class more complex.

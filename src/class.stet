@@ -8,7 +8,7 @@ pub type ProjectId = u32
 // A range that includes both of its ends.
 pub data Limits { least: Size, most: Size } where least <= most
 
-pub const any_number = Limits { least: 0, most: Size.max_items() }
+pub const any_number = Limits { least: 0, most: Size.largest() }
 
 pub data Project { name: Text, team_size: Limits, team_count: Limits = any_number }
   where team_size.least >= 1

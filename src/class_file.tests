@@ -61,6 +61,8 @@ test refusal {
   "project Art size 2-"                   => SyntaxError.bad_range.message
   "project Art size 2 teams -1"           => SyntaxError.bad_range.message
   "project Art size 99999999999999999999" => SyntaxError.bad_range.message
+  "project Art size 72057594037927937"    => SyntaxError.bad_range.message
+  "project Art size 72057594037927936"    => "accepted"
   "project Art size 0-2"                  => SyntaxError.empty_team.message
   "project Art size 2 teams 0"            => "accepted"
   "project robots size 2"                 => "robots is named twice"
