@@ -255,6 +255,28 @@ test "closing a project is the same as striking it from the file, and needs no m
   }
 }
 
+// Returns each division as its teams, with the projects' names in place of their ids.
+fn Divisions.named(self) -> List<List<(Text, List<Int>)>> {
+  @numbered().map(division => {
+    division.map(((project, members)) => (@class.projects[project].name, members)).sorted()
+  })
+}
+
+test "listing the projects in another order can change the numbers, but not the divisions" {
+  var renumbered = 0
+  for seed in 0..200 {
+    class = random_class(seed)
+    file = class.file()
+    var lines = file.lines(), rng = random.new(seed)
+    rng.shuffle(edit lines[..class.projects.size])
+    (listed, shuffled) = (divisions_of(file).named(), divisions_of(lines.join("\n")).named())
+    expect shuffled.sorted() == listed.sorted()
+    renumbered += Int(shuffled != listed)
+  }
+
+  expect renumbered >= 10
+}
+
 test "a limit on wishes is the same as striking the later ones, and needs no more memory" {
   (class, wish_limit) = (random_class(each(0..60), most_pupils: 10), each(1, 2, 3))
   struck = divisions_of(class.with_first_wishes(wish_limit).file())

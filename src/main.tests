@@ -945,3 +945,30 @@ test "a huge least number of teams leaves no divisions" with scenarios {
       == printed(["0 divisions", "P: Ann", "1 team", "0 divisions"])
   })
 }
+
+test "a refusal suggests another order just when more than one project is open" with scenarios {
+  (open, closed, wishes) = (each(1, 2, 3), each(0, 2), each(1, 2))
+  with_tool(() => {
+    names = List.filled_by(open, id => "P{id}") + List.filled_by(closed, id => "Closed{id}")
+    var file = ""
+    for id, name in names {
+      file.add("project {name} size 3 teams {if id < open { "0-9" } else { "0" }}\n")
+    }
+
+    for id in 0..15 {
+      file.add("pupil s{id} wants {names.first_items(wishes).join(" ")}\n")
+    }
+
+    write_file("class", file)
+    for option in ["", "--wishes 1"] {
+      run = run_command("class count --memory 2100K {option}")
+      expect run.exit_code == 3 and run.stdout == ""
+      expect run.stderr.contains("another order") == (open > 1)
+      expect run.stderr.contains("--wishes") == (min(open, wishes) > 1 and option == "")
+    }
+
+    // Here the file is too large to read.
+    expect run_command("class count --memory 2050K")
+      == refused(3, "the class is too complex for the --memory limit of 2.0 MiB")
+  })
+}
