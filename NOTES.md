@@ -69,7 +69,8 @@
 - A `fix` that gives one of its pupils a wish that `--wishes` left out is refused with a message that
   names `--wishes`. If it's the rest of the class that can't be placed, the message is the usual one.
 - The refusal of a class that's too complex suggests `--wishes` if some pupil has more than one wish
-  in use. A file that's too large to read gets no such hint.
+  in use, and another order of the projects if more than one is open. A file that's too large to read
+  gets neither hint.
 - A class that can't be divided has 0 divisions, which isn't an error, but `show`, `draw` and
   `swap` are refused. A class file with no pupils, or with a pupil whose line names no project, is an
   error.

@@ -156,6 +156,11 @@ complex, however few divisions there are.
 slow/sizes.py makes these classes and prints the table. The first two have random wishes and four
 pairs to keep apart, and other wishes can need several times as much memory, or as little.
 
+**The order of the `project` lines can decide whether a class fits,** and the program doesn't look for
+the best order. One class of 28 needs 1120M, but fits in 284M with its eight projects reversed
+(test/order.py). So if a class is refused, try listing them in another order. That can change the
+divisions' numbers, but never their count.
+
 The limit includes room for `best`. Choosing the best can take about as long again as the table says,
 and longer if they give many different wish numbers. So can each `fix` and `unfix` while it's on.
 
@@ -215,6 +220,7 @@ listed twice. The rules below rely on that.
   memory, on random classes of up to 10 pupils.
 - The same of `--wishes` and the wishes that it leaves out. That its best are the whole class's best
   is tested on the model.
+- That listing the projects in another order gives the same divisions.
 - Reading the class file and ranking its wishes. Working out what a question asks, and of which
   pupils. Printing the answers, with their wish counts and marks.
 - Which reason a refusal gives, and that a swap leaves later draws alone.

@@ -8,7 +8,7 @@ import printf
 import settings
 import system
 import ./budget { MemoryLimit, largest_file, left_after_reading, longest_question }
-import ./class { all_wishes, excerpt }
+import ./class { Class, all_wishes, excerpt }
 import ./class_file
 import ./dice { Dice }
 import ./divisions { Divisions }
@@ -71,7 +71,8 @@ fn main() -> u8 {
   options = cli.read<Options>("teams") catch e { return cli.report(e) }
   limit = options.memory.bytes
   text = io.read_text(options.class_file.path(), max_bytes: largest_file(limit)) catch e {
-    if e.reason is :too_large { return report_too_complex(options.memory, most_wishes: none) }
+    // Neither fewer wishes nor another order would make the file smaller.
+    if e.reason is :too_large { return report_too_complex(options.memory, hints: []) }
     return report(exit_bad_input, "{e}")
   }
 
@@ -79,9 +80,9 @@ fn main() -> u8 {
     return report(exit_bad_input, "{options.class_file}: {e}")
   }
 
-  most_wishes = class.most_wishes()
+  hints = hints_to_fit(class)
   divisions = Divisions.new(class, left_after_reading(limit, text.size)) catch _ {
-    return report_too_complex(options.memory, most_wishes)
+    return report_too_complex(options.memory, hints)
   }
 
   var session = Session.new(divisions, Dice.new(options.seed))
@@ -128,13 +129,24 @@ fn answer(edit session: Session, text: Str) -> Bool {
   true
 }
 
-// The wishes aren't known if the file was too large to read, and fewer wouldn't help then.
-fn report_too_complex(memory: Memory, most_wishes: Size?) -> u8 {
-  var message = "the class is too complex for the --memory limit of {memory}"
-  if most_wishes is some(most) and most > 1 {
-    message.add(". Try --wishes {most - 1}, which uses only each pupil's first wishes")
+// Returns what the teacher could try, should the class be too complex.
+fn hints_to_fit(class: Class) -> List<Text> {
+  var hints = List<Text>()
+  most = class.most_wishes()
+  if most > 1 {
+    hints.push("Try --wishes {most - 1}, which uses only each pupil's first wishes")
   }
 
+  if class.projects.count(project => not project.is_closed()) > 1 {
+    hints.push("Listing the projects in another order may help, and loses no division")
+  }
+
+  hints
+}
+
+fn report_too_complex(memory: Memory, hints: [Text]) -> u8 {
+  var message = "the class is too complex for the --memory limit of {memory}"
+  for hint in hints { message.add(". {hint}") }
   report(exit_too_complex, message)
 }
 

@@ -365,6 +365,7 @@ test "a class that's too complex gets a hint, if there are wishes to leave out" 
   with_tool(() => {
     refusal = "the class is too complex for the --memory limit of 2.1 MiB"
     hint = "which uses only each pupil's first wishes"
+    reorder = "Listing the projects in another order may help, and loses no division"
     write_file(
       "class",
       "project Play size 1 teams 0\nproject Maps size 1\n{two_ways_each(60)}"
@@ -376,7 +377,8 @@ test "a class that's too complex gets a hint, if there are wishes to leave out" 
       ("--wishes 2", ". Try --wishes 1, {hint}"),
       ("--wishes 1", ""),
     ] {
-      expect run_command("class count --memory 2120K {option}") == refused(3, refusal + ending)
+      expect run_command("class count --memory 2120K {option}")
+        == refused(3, "{refusal}{ending}. {reorder}")
     }
   })
 }
