@@ -974,3 +974,17 @@ test "a refusal suggests another order just when more than one project is open" 
       == refused(3, "the class is too complex for the --memory limit of 2.0 MiB")
   })
 }
+
+const needs_quotes = "A question of several words needs quotes"
+
+test "show without its quotes is refused with its form, and a word about quotes" with scenarios {
+  with_tool(() => {
+    write_file("class", twelve)
+    expect run_command("class count show 5") == CommandResult {
+      ..refused(1, "show: expected `show NUMBER`. {needs_quotes}"),
+      stdout: "1050 divisions\n",
+    }
+
+    expect run_command("class", input: "show") == refused(1, "show: expected `show NUMBER`")
+  })
+}
