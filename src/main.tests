@@ -988,3 +988,25 @@ test "show without its quotes is refused with its form, and a word about quotes"
     expect run_command("class", input: "show") == refused(1, "show: expected `show NUMBER`")
   })
 }
+
+test "any question of several words that isn't quoted gets the hint" with scenarios {
+  question = each(
+    "partners Ann",
+    "teams all",
+    "show 1",
+    "swap 1 Ann Di",
+    "fix Robots Ann Cy",
+    "unfix Ann",
+    "unfix Ann 1",
+    "best off",
+    "best off 1",
+  )
+
+  with_tool(() => {
+    // Each word is then a question, as it is on a line of its own.
+    piped = run_command("four", input: question.replace(" ", "\n"))
+    expect piped.exit_code == 1 and not piped.stderr.contains("quotes")
+    expect run_command("four {question}")
+      == CommandResult { ..piped, stderr: "{piped.stderr.trim()}. {needs_quotes}\n" }
+  })
+}

@@ -1,7 +1,7 @@
 // These tests ask as a teacher would, and go only by what's printed.
 import random { Rng }
 import ./budget { max_limit }
-import ./helpers { with_marks }
+import ./helpers { two_ways_each, with_marks }
 import ./model { ModelClass, ModelDivision, ModelTeam, crowded_class, random_class, with_swap }
 
 fn session_for(file: Str) -> Session {
@@ -155,5 +155,74 @@ test "invisible marks in a question's names make no difference to its answer" {
     })
 
     expect pasted.ask(marked.join(" ")) == plain.ask(question)
+  }
+}
+
+// Whether the words after a question's name are of the right kind and number for it.
+fn fits(name: Str, rest: [Text]) -> Bool {
+  match name {
+    "help" | "count" | "draw" => rest.is_empty()
+    "partners" => true
+    "teams" => rest.is_empty() or rest == ["all"]
+    "show" => rest.size == 1
+    "swap" => rest.size == 3
+    "fix" => rest.size >= 2
+    "unfix" => 1 <= rest.size <= 2
+    "best" => rest.is_empty() or (rest[0] == "off" and rest.size <= 2)
+    else => false
+  }
+}
+
+table right_forms(name: Str) -> Str? {
+  "help"     => "`help`"
+  "count"    => "`count`"
+  "partners" => "`partners [PUPIL...]`"
+  "teams"    => "`teams` or `teams all`"
+  "show"     => "`show NUMBER`"
+  "draw"     => "`draw`"
+  "swap"     => "`swap NUMBER PUPIL PUPIL`"
+  "fix"      => "`fix PROJECT PUPIL...`"
+  "unfix"    => "`unfix PUPIL` or `unfix PUPIL NUMBER`"
+  "best"     => "`best` or `best off` or `best off NUMBER`"
+  else       => none
+}
+
+test "whatever words follow a question's name, it's never said not to be a question" {
+  name = each(
+    "help",
+    "count",
+    "partners",
+    "teams",
+    "show",
+    "draw",
+    "swap",
+    "fix",
+    "unfix",
+    "best",
+    "off",
+    "sho",
+    "shows",
+    "NUMBER",
+  )
+
+  vocabulary = ["all", "off", "1", "s0", "s1", "Art"]
+  var session = session_for(two_ways_each(3))
+  for size in 0..=4 {
+    for choice in 0..6.pow(size) {
+      rest = List.filled_by(size, at => "{vocabulary[choice / 6.pow(at) % 6]}")
+      var reason = ""
+      _ = session.ask("{name} {rest.join(" ")}") catch e {
+        reason = "{e}"
+        []
+      }
+
+      if fits(name, rest) {
+        expect not reason.contains("expected") and not reason.contains("isn't a question")
+      } else if right_forms(name) is some(forms) {
+        expect reason == "expected {forms}"
+      } else {
+        expect reason == "that isn't a question, and help lists those that are"
+      }
+    }
   }
 }
