@@ -55,6 +55,9 @@
 - A pair who are kept apart may be in different teams of the same project.
 - A `fix` is refused if no division has both the team and every fixed team, or if one of its pupils
   is in a fixed team already. `best` makes no difference to that. A refused question changes nothing.
+- A question's name with the wrong words after it is refused with its right forms, such as
+  `show NUMBER`. If an argument is refused for that, or as not being a question, the message adds that
+  a question of several words needs quotes. Standard input gets no such hint.
 - At a terminal, the session goes on after a refused question. Anywhere else the run stops there.
 - Fixed teams and `best` last for one run. Nothing is saved.
 - The best divisions are numbered from 1, in the order that they have with `best` off. `best off`

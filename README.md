@@ -44,8 +44,9 @@ different names. Turkish İ and ı don't match i and I, so `IŞIK` doesn't find 
 
 ## Questions
 
-Give each question as one argument. With none, `tmp/teams examples/class.txt` reads them from
-standard input, one to a line, so you can keep asking without building the diagram again.
+Give each question as one argument, in quotes if it has several words. With none,
+`tmp/teams examples/class.txt` reads them from standard input, one to a line, so you can keep asking
+without building the diagram again.
 
 | Question | Answer |
 |-|-|

@@ -12,12 +12,12 @@ import ./class { Class, all_wishes, excerpt }
 import ./class_file
 import ./dice { Dice }
 import ./divisions { Divisions }
-import ./session { Session }
+import ./session { QuestionError, Session }
 
 // Counts, filters and draws the divisions of a class into project teams.
 data Options {
   class_file: cli.File,  // the projects, the pupils and the pairs to keep apart
-  questions: List<Text>,  // such as count, swap, best or help. With none, reads standard input
+  questions: List<Text>,  // such as best, 'swap 1 Ann Bo' or help. With none, reads standard input
   memory: Memory = Memory { bytes: 1 << 30 },  // refuse a class that needs more than this
   seed: Int?,  // make the draws repeatable
   wishes: WishLimit?,  // use only each pupil's first N wishes
@@ -93,7 +93,7 @@ fn main() -> u8 {
   }
 
   for question in options.questions {
-    if not answer(edit session, question) { return exit_bad_question }
+    if not answer(edit session, question, is_argument: true) { return exit_bad_question }
   }
 
   0
@@ -109,7 +109,7 @@ fn answer_stdin(edit session: Session, max_line_bytes: Size) -> u8 {
   }
 
   while input.read_line(max_line_bytes) is some(line) {
-    if not answer(edit session, line.utf8_lossy()) and not is_interactive {
+    if not answer(edit session, line.utf8_lossy(), is_argument: false) and not is_interactive {
       return exit_bad_question
     }
   }
@@ -118,10 +118,15 @@ fn answer_stdin(edit session: Session, max_line_bytes: Size) -> u8 {
 }
 
 // Answers the question on each line. If one is refused, it stops there and returns false.
-fn answer(edit session: Session, text: Str) -> Bool {
+fn answer(edit session: Session, text: Str, is_argument: Bool) -> Bool {
   for question in class_file.lines(text) {
     session.answer(question) catch e {
-      _ = report(exit_bad_question, "{excerpt(question)}: {e}")
+      var message = "{excerpt(question)}: {e}"
+      if is_argument and e is QuestionError(:unknown_question | :wrong_form(_)) {
+        message.add(". A question of several words needs quotes")
+      }
+
+      _ = report(exit_bad_question, message)
       return false
     }
   }

@@ -55,9 +55,9 @@ test "each line is a question, whatever comment and line ending it has" with sce
 
 test "a script stops at a question that's refused" with scenarios {
   with_tool(() => {
-    refusal = refused(1, "cuont: that isn't a question, and help lists those that are")
-    expect run_command("four cuont count") == refusal
-    expect run_command("four", input: "cuont\ncount\n") == refusal
+    reason = "cuont: that isn't a question, and help lists those that are"
+    expect run_command("four cuont count") == refused(1, "{reason}. {needs_quotes}")
+    expect run_command("four", input: "cuont\ncount\n") == refused(1, reason)
   })
 }
 
@@ -743,7 +743,7 @@ test "a swap needs a number and exactly two names" with scenarios {
   with_tool(() => {
     for question in ["swap", "swap 1 Ann", "swap Ann Bo", "swap 1 Ann Bo Cy"] {
       expect run_command("four '{question}'")
-        == refused(1, "{question}: that isn't a question, and help lists those that are")
+        == refused(1, "{question}: expected `swap NUMBER PUPIL PUPIL`. {needs_quotes}")
     }
   })
 }
@@ -1008,5 +1008,12 @@ test "any question of several words that isn't quoted gets the hint" with scenar
     expect piped.exit_code == 1 and not piped.stderr.contains("quotes")
     expect run_command("four {question}")
       == CommandResult { ..piped, stderr: "{piped.stderr.trim()}. {needs_quotes}\n" }
+  })
+}
+
+test "both kinds of help show a question in quotes" with scenarios {
+  with_tool(() => {
+    expect run_command("four help").stdout.contains("needs quotes, as in 'show 5'")
+    expect run_command("--help").stdout.contains("'swap 1 Ann Bo'")
   })
 }

@@ -7,27 +7,37 @@ import ./divisions { Divisions, FixError }
 import ./rules { Team, TeamFault }
 import ./swap { SwapError, swapped_index }
 
-const help = """
-  count                 how many divisions remain
-  partners [PUPIL...]   who can still work with each pupil, or with these
-  teams                 the teams that are in a remaining division
-  teams all             every allowed team, even one that's in no division
-  show NUMBER           the division with this number, from 1 up to the count
-  draw                  one of the remaining divisions, each as likely as any other
-  swap NUMBER PUPIL PUPIL
-                        the division with this number, as it would be if these two changed places
-  fix PROJECT PUPIL...  keep only the divisions that have this team, and number them afresh
-  unfix PUPIL           release the fixed team that this pupil is in
-  unfix PUPIL NUMBER    the same, and say which number this division then has
-  best                  keep only the divisions that meet the pupils' wishes best
-  best off              go back to all the divisions that have the fixed teams
-  best off NUMBER       the same, and say which number this division then has
+// Each form that a question may have, and what it answers.
+const forms: List<(Text, Text)> = [
+  ("count", "how many divisions remain"),
+  ("partners [PUPIL...]", "who can still work with each pupil, or with these"),
+  ("teams", "the teams that are in a remaining division"),
+  ("teams all", "every allowed team, even one that's in no division"),
+  ("show NUMBER", "the division with this number, from 1 up to the count"),
+  ("draw", "one of the remaining divisions, each as likely as any other"),
+  (
+    "swap NUMBER PUPIL PUPIL",
+    "the division with this number, as it would be if these two changed places",
+  ),
+  ("fix PROJECT PUPIL...", "keep only the divisions that have this team, and number them afresh"),
+  ("unfix PUPIL", "release the fixed team that this pupil is in"),
+  ("unfix PUPIL NUMBER", "the same, and say which number this division then has"),
+  ("best", "keep only the divisions that meet the pupils' wishes best"),
+  ("best off", "go back to all the divisions that have the fixed teams"),
+  ("best off NUMBER", "the same, and say which number this division then has"),
+  ("help", "this list"),
+]
 
+const help = """
+  {forms.map(((form, answer)) => "{form.pad_end(23)}  {answer}").join("\n")}
+
+  On the command line, a question of several words needs quotes, as in 'show 5'.
   To use only each pupil's first N wishes, start the program with --wishes N.
   """
 
 pub type QuestionError =
   | unknown_question
+  | wrong_form(right_forms: List<Text>)
   | bad_number(count: Nat)
   | no_divisions
   | refused_change(reason: Text)
@@ -36,6 +46,7 @@ QuestionError is Shown {
   fn text(self) -> Text {
     match self {
       :unknown_question => "that isn't a question, and help lists those that are"
+      :wrong_form(right_forms) => "expected `{right_forms.join("` or `")}`"
       :bad_number(count) => "the divisions are numbered from 1 to {count}"
       :no_divisions => "the class has no divisions"
       :refused_change(reason) => reason
@@ -73,8 +84,13 @@ pub fn Session.answer(edit self, question: Str) {
     ["best"] => @set_best(true)
     ["best", "off"] => @set_best(false)
     ["best", "off", number] => @follow(number, :best_off)
-    else => fail QuestionError.unknown_question
+    [name, ..] => fail why_not_understood(name)
   }
+}
+
+fn why_not_understood(name: Str) -> QuestionError {
+  right_forms = forms.map(((form, _)) => form).filter(form => form.cut(' ').0 == name)
+  if right_forms.is_empty() { :unknown_question } else { :wrong_form(right_forms) }
 }
 
 fn Session.print_count(self) {

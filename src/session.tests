@@ -218,8 +218,8 @@ test "whatever words follow a question's name, it's never said not to be a quest
 
       if fits(name, rest) {
         expect not reason.contains("expected") and not reason.contains("isn't a question")
-      } else if right_forms(name) is some(forms) {
-        expect reason == "expected {forms}"
+      } else if right_forms(name) is some(right) {
+        expect reason == "expected {right}"
       } else {
         expect reason == "that isn't a question, and help lists those that are"
       }
