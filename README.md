@@ -59,10 +59,10 @@ without building the diagram again.
 | `swap NUMBER PUPIL PUPIL` | The division with this number, as it would be if these two changed places |
 | `fix PROJECT PUPIL...` | Keeps only the divisions that have this team, and numbers them afresh |
 | `unfix PUPIL` | Releases the fixed team that this pupil is in |
-| `unfix PUPIL NUMBER` | The same, and says which number this division then has |
+| `unfix PUPIL NUMBER` | The same, and says the new number of the division that had this one |
 | `best` | Keeps only the best of the divisions that have every fixed team, and numbers them afresh |
 | `best off` | Ends that, and brings back the earlier numbers. A run starts with it off |
-| `best off NUMBER` | The same, and says which number this division then has |
+| `best off NUMBER` | The same, and says the new number of the division that had this one |
 | `help` | This list |
 
 The exit code is 1 for a question that's refused, 2 for a bad class file or option or for input that
@@ -214,6 +214,8 @@ listed twice. The rules below rely on that.
   (test/large.py). Large teams with many pairs to keep apart are counted another way on classes of
   up to 80 (test/tight.py).
 - That a class which fits is accepted, and that each question comes to an answer.
+- That no class file or question crashes the program. Ranges are tried around every power of two, and
+  each question with every short list of some sample words.
 - That ordinary classes go on needing as little memory. test/memory_needs.py has 13, and fails if
   the limit that one needs is a twentieth above what it was before `best`, or a tenth below, or if
   its peak rises by both a fifth and 24 MiB.
@@ -222,9 +224,10 @@ listed twice. The rules below rely on that.
 - The same of `--wishes` and the wishes that it leaves out. That its best are the whole class's best
   is tested on the model.
 - That listing the projects in another order gives the same divisions.
-- Reading the class file and ranking its wishes. Working out what a question asks, and of which
-  pupils. Printing the answers, with their wish counts and marks.
-- Which reason a refusal gives, and that a swap leaves later draws alone.
+- That the divisions keep their numbers from one version to the next, on 300 random classes.
+- Reading the class file, matching its names and ranking its wishes. Working out what a question asks,
+  and of which pupils. Printing the answers, with their wish counts and marks.
+- Which reason and hints a refusal gives, and that a swap leaves later draws alone.
 - That `unfix` and `best off` do the same with a good number as with none, and that following the
   advice on a refused swap leads to that swap of the same division.
 - That the random bytes are even, by statistics, and that they differ between runs with no `--seed`.

@@ -21,10 +21,10 @@ const forms: List<(Text, Text)> = [
   ),
   ("fix PROJECT PUPIL...", "keep only the divisions that have this team, and number them afresh"),
   ("unfix PUPIL", "release the fixed team that this pupil is in"),
-  ("unfix PUPIL NUMBER", "the same, and say which number this division then has"),
+  ("unfix PUPIL NUMBER", "the same, and say the new number of the division that had this one"),
   ("best", "keep only the divisions that meet the pupils' wishes best"),
   ("best off", "go back to all the divisions that have the fixed teams"),
-  ("best off NUMBER", "the same, and say which number this division then has"),
+  ("best off NUMBER", "the same, and say the new number of the division that had this one"),
   ("help", "this list"),
 ]
 
