@@ -124,10 +124,6 @@ fn count_grants(class: Class, teams: TeamList, first: Size, end: Size, edit coun
   claim are_counted(class, teams, first, end, counts)
 
   for id in 0..teams.count() {
-    invariant every done in 0..id {
-      counts.get(done) == members_within(class, teams.listed(done), first, end)
-    }
-
     project = teams.project(id)
     count = teams.members(id).count(member => wants_within(class, member, project, first, end))
     counts[id] = u32(count)

@@ -70,10 +70,6 @@ proof fn team_weight(class: Class, team: Team, first: Size, end: Size) {
         is some(at) {
       prove members_getting(class, team, at + 1) > 0
     }
-  } else {
-    prove every wish in first + 1..end + 1 {
-      every member in team.members { not is_wish(class, member, team.project, wish) }
-    }
   }
 }
 
@@ -205,7 +201,6 @@ proof fn settled_are_best(
   claim kept == best_of(class, teams, all)
 
   if kept.first() is some(winner) {
-    nothing_is_settled(class, teams, all, grants)
     prove every division in all {
       has_grants(class, teams, division, grants, 1) or beats(class, teams, winner, division)
     } by {

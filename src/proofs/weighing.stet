@@ -119,7 +119,6 @@ proof fn lightest_remain(
     (highs, lows) = (open_endings(nodes, before, was.high), open_endings(nodes, before, was.low))
     wanted = least[id] - 1
     wanted_rest = wanted - Int(weights.get(was.team) else 0)
-    prove is_cut(nodes, before, after, weights, least, id)
     prove least[id] == lighter_edge(was, weights, least)
     prove open_endings(nodes, after, now.low) == of_weight(lows, weights, wanted) by {
       lightest_remain(nodes, before, after, weights, least, was.low)
