@@ -50,7 +50,8 @@
 - A message quotes only the first 200 bytes of a question, or of a name that's wrong.
 - Any of Unicode's line breaks ends a line and its comment, in the class file and among the
   questions. An argument that has several lines is several questions.
-- A no-break space, or another of Unicode's spaces, makes no difference at either end of a name.
+- A no-break space, or another of Unicode's spaces, makes no difference at either end of a name. A
+  name that has only such spaces can be listed, though one with only the six invisible marks can't.
 - The same pupils on another project are another team. The teams of one project have no order.
 - A pair who are kept apart may be in different teams of the same project.
 - A `fix` is refused if no division has both the team and every fixed team, or if one of its pupils

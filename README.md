@@ -39,8 +39,9 @@ would make no difference even if Ann had listed it first.
 Six invisible characters that often come with pasted text make no difference to a name, here or in a
 question: U+00AD, U+200B, U+200C, U+200D, U+2060 and U+FEFF. It still prints as it was listed, and
 listing one that has nothing else in it is an error. Nor does it matter whether an accented letter
-was typed as one character or two. Other lookalikes, such as a Latin A and a Cyrillic А, make
-different names. Turkish İ and ı don't match i and I, so `IŞIK` doesn't find Işık.
+was typed as one character or two, or whether there's a no-break space at either end. Other
+lookalikes, such as a Latin A and a Cyrillic А, are different names. Turkish İ and ı don't match i
+and I, so `IŞIK` doesn't find Işık.
 
 ## Questions
 
