@@ -122,6 +122,53 @@ test "a class file that's missing or wrong is refused" with scenarios {
   })
 }
 
+test "a name has to be listed before a line uses it" with scenarios {
+  with_tool(() => {
+    write_file(
+      "class",
+      """
+        project Art size 1-2
+
+        # Bo is listed too late.
+        pupil Ann wants Art
+        apart Ann Bo
+        pupil Bo wants Art
+        """,
+    )
+    expect run_command("class count")
+      == refused(2, "class: line 5: no pupil called Bo has been listed")
+  })
+}
+
+test "a file and questions from Windows are read, with names in any case" with scenarios {
+  with_tool(() => {
+    file = """
+      \u{feff}# Spring term
+      project C# size 2 teams 0-1  # The # in its name isn't a comment.
+      project Art size 1
+
+      pupil Ann wants c# ART
+      pupil Bo wants Art C#
+      pupil Zoë wants C# Art
+      apart ann BO
+      """
+    write_file("class", "{file}\n".replace("\n", "\r\n"))
+    script = "count  # How many?\r\n\r\nteams\r\nfix c# zoe\u{308} bo\r\npartners ZOË ann\r\n"
+    expect run_command("class", input: script) == printed([
+      "3 divisions",
+      "C#: Ann Zoë",
+      "C#: Bo Zoë",
+      "Art: Ann",
+      "Art: Bo",
+      "Art: Zoë",
+      "5 teams",
+      "1 division",
+      "Zoë: Bo",
+      "Ann: (nobody)",
+    ])
+  })
+}
+
 test "show takes the numbers from 1 up to the count" with scenarios {
   with_tool(() => {
     expect run_command("four 'show 1'")
@@ -147,6 +194,35 @@ test "a draw is the division that has its number, and a seed repeats it" with sc
     expect [1, 2, 3].all(number => seeded.stdout.contains("Division {number} of 3"))
     expect run_command("four --seed 7", input: draws) == seeded
     expect run_command("four --seed 8", input: draws) != seeded
+  })
+}
+
+test "a seed goes on giving the same draws, also after fix and best" with scenarios {
+  with_tool(() => {
+    write_file("class", twelve)
+    expect run_command("class draw 'fix Robots Ann Finn Jo' draw best draw --seed 1") == printed([
+      "Division 589 of 1050",
+      "  Robots: Bo Finn Jo",
+      "  Garden: Ann Eve",
+      "  Garden: Cy Gus",
+      "  Garden: Hal Kit",
+      "  Radio: Di Ida Lev",
+      "46 divisions",
+      "Division 21 of 46",
+      "  Robots: Ann Finn Jo",
+      "  Garden: Cy Eve",
+      "  Garden: Di Gus Hal",
+      "  Radio: Bo Ida Kit Lev",
+      "18 divisions",
+      "  wish 1: 8 pupils",
+      "  wish 2: 4 pupils",
+      "Division 8 of 18",
+      "  Robots: Ann Finn Jo",
+      "  Garden: Cy Eve",
+      "  Garden: Di (2) Kit",
+      "  Garden: Gus (2) Hal",
+      "  Radio: Bo (2) Ida Lev (2)",
+    ])
   })
 }
 
@@ -195,6 +271,16 @@ test "a team that can't be fixed is refused, with the reason" with scenarios {
 
     expect run_command("four 'fix Robots Ann Cy' 'fix Robots Bo Cy'").stderr
       == "teams: fix Robots Bo Cy: Cy is already in a fixed team\n"
+  })
+}
+
+test "a team can't be fixed if no division has both it and a fixed one" with scenarios {
+  with_tool(() => {
+    write_file("class", twelve)
+    expect run_command("class 'fix Robots Ann Finn Jo' 'fix Radio Cy Ida' count") == CommandResult {
+      ..refused(1, "fix Radio Cy Ida: no remaining division has that team"),
+      stdout: "46 divisions\n",
+    }
   })
 }
 
@@ -728,6 +814,12 @@ test "a swap that's refused gives the reason, whichever name is first" with scen
         ("Jo", "Gus"),
         "{fixed}. Ask `best off 1`, {then_swap}",
       ),
+      (
+        "'fix Robots Ann Finn Jo' 'fix Garden Eve Gus'",
+        "1",
+        ("Jo", "Gus"),
+        "Gus is in a fixed team. Ask `unfix Gus 1`, {then_swap}",
+      ),
     ] {
       stdout = run_command("class {setup}").stdout
       for (one, other) in [names, (names.1, names.0)] {
@@ -986,6 +1078,10 @@ test "show without its quotes is refused with its form, and a word about quotes"
     }
 
     expect run_command("class", input: "show") == refused(1, "show: expected `show NUMBER`")
+    expect run_command("class", input: "count\nunfix\ncount\n") == CommandResult {
+      ..refused(1, "unfix: expected `unfix PUPIL` or `unfix PUPIL NUMBER`"),
+      stdout: "1050 divisions\n",
+    }
   })
 }
 
