@@ -27,7 +27,34 @@ test "questions come from the command line, or else from standard input" with sc
     expect run_command("four count", input: "help") == printed(["3 divisions"])
     expect run_command("four", input: "count\n\n# Again\ncount")
       == printed(["3 divisions", "3 divisions"])
-    expect run_command("four help").stdout.contains("how many divisions remain")
+  })
+}
+
+const questions_help = """
+  count                    how many divisions remain
+  partners [PUPIL...]      who can still work with each pupil, or with these
+  teams                    the teams that are in a remaining division
+  teams all                every allowed team, even one that's in no division
+  show NUMBER              the division with this number, from 1 up to the count
+  draw                     one of the remaining divisions, each as likely as any other
+  swap NUMBER PUPIL PUPIL  the division with this number, as it would be if these two changed places
+  fix PROJECT PUPIL...     keep only the divisions that have this team, and number them afresh
+  unfix PUPIL              release the fixed team that this pupil is in
+  unfix PUPIL NUMBER       the same, and say the new number of the division that had this one
+  best                     keep only the divisions that meet the pupils' wishes best
+  best off                 go back to all the divisions that have the fixed teams
+  best off NUMBER          the same, and say the new number of the division that had this one
+  help                     this list
+
+  On the command line, a question of several words needs quotes, as in 'show 5'.
+  To use only each pupil's first N wishes, start the program with --wishes N.
+  """
+
+test "help lists every question, and --help has some of them and the options" with scenarios {
+  with_tool(() => {
+    expect run_command("four help") == printed([questions_help])
+    usage = run_command("--help").stdout
+    expect usage.contains("such as best, 'swap 1 Ann Bo' or help") and usage.contains("--wishes N")
   })
 }
 
@@ -652,13 +679,6 @@ test "a number of pupils is in plain digits too" with scenarios {
   })
 }
 
-test "both kinds of help have best and --wishes" with scenarios {
-  with_tool(() => {
-    help = run_command(each("four help", "--help")).stdout
-    expect help.contains("best") and help.contains("--wishes N")
-  })
-}
-
 const division_500 = """
   Division 500 of 1050
     Robots: Bo Finn Gus
@@ -876,13 +896,6 @@ test "a swap makes no difference to later answers, or to seeded draws" with scen
   })
 }
 
-test "both kinds of help have swap" with scenarios {
-  with_tool(() => {
-    expect run_command("four help").stdout.contains("swap NUMBER PUPIL PUPIL")
-    expect run_command("--help").stdout.contains("swap")
-  })
-}
-
 test "unfix says what a division's number has become, and a refused swap says to ask it"
     with scenarios {
   with_tool(() => {
@@ -988,13 +1001,6 @@ test "a division is followed whatever the size of its number" with scenarios {
     write_file("class", two_ways_each(70))
     expect run_command("class 'fix Music s0' 'unfix s0 0100000000000000000000'").stdout
       .ends_with("Division 100000000000000000000 is now Division 690295810358705651712\n")
-  })
-}
-
-test "the help says that unfix and best off take a number" with scenarios {
-  with_tool(() => {
-    help = run_command("four help").stdout
-    expect help.contains("unfix PUPIL NUMBER") and help.contains("best off NUMBER")
   })
 }
 
@@ -1104,12 +1110,5 @@ test "any question of several words that isn't quoted gets the hint" with scenar
     expect piped.exit_code == 1 and not piped.stderr.contains("quotes")
     expect run_command("four {question}")
       == CommandResult { ..piped, stderr: "{piped.stderr.trim()}. {needs_quotes}\n" }
-  })
-}
-
-test "both kinds of help show a question in quotes" with scenarios {
-  with_tool(() => {
-    expect run_command("four help").stdout.contains("needs quotes, as in 'show 5'")
-    expect run_command("--help").stdout.contains("'swap 1 Ann Bo'")
   })
 }
