@@ -145,8 +145,7 @@ pub fn Divisions.count(self) -> Nat {
 // Returns a different division for each index below the count, with its teams in the class's order.
 pub fn Divisions.at(self, index: Nat) -> List<Team> {
   require index.compare(@count()) < 0
-  claim @is_at(result, index.value())
-  claim @has_just(result, index.value())
+  claim @has_just(result, index.value()) and result.size == @teams_at(index.value()).size
   claim rules.is_division(@class, result)
 
   var teams = @ending_at(index).map(id => @diagram.teams.team(id))
@@ -156,11 +155,6 @@ pub fn Divisions.at(self, index: Nat) -> List<Team> {
   }
 
   teams
-}
-
-// These teams, in some order, are the remaining division with this index.
-pub spec fn Divisions.is_at(self, teams: [Team], index: Int) -> Bool {
-  @remaining().get(index) is some(ending) and is_permutation(teams, @diagram.teams.named(ending))
 }
 
 // No two indexes give the same division: the earlier one has a team that the later doesn't.
@@ -173,8 +167,8 @@ pub proof fn each_has_its_own_index(
 ) {
   spec teams = divisions.diagram.teams
 
-  require teams.has_no_repeats()
-  require divisions.is_at(earlier, i), divisions.is_at(later, j), i < j
+  require divisions.lists_teams_once()
+  require divisions.has_just(earlier, i), divisions.has_just(later, j), i < j
 
   claim any team in earlier { not later.has(team) }
 
@@ -182,7 +176,6 @@ pub proof fn each_has_its_own_index(
   open_endings_differ(divisions.diagram.nodes, divisions.filter, divisions.diagram.root, i, j)
   if one.first_where(id => not other.has(id)) is some(id) {
     prove teams.named(one).has(teams.listed(id)) and not teams.named(other).has(teams.listed(id))
-    permutation_has_same_items(later, teams.named(other))
   }
 }
 
@@ -261,8 +254,12 @@ pub spec fn Divisions.has_just(self, teams: [Team], index: Int) -> Bool {
     and every team in @teams_at(index) { teams.has(team) }
 }
 
-// This is only tested, so the claims that need it say so.
-pub spec fn Divisions.lists_teams_once(self) -> Bool { @diagram.teams.has_no_repeats() }
+// No team is listed twice. This is only tested, so the claims that need it say so.
+pub spec fn Divisions.lists_teams_once(self) -> Bool {
+  every id in 0..@diagram.teams.count() {
+    every earlier in 0..id { @diagram.teams.listed(earlier) != @diagram.teams.listed(id) }
+  }
+}
 
 // Some remaining division has this team.
 pub spec fn Divisions.is_possible(self, id: Int) -> Bool {

@@ -29,13 +29,6 @@ pub spec fn TeamList.listed(self, id: Int) -> Team {
 
 pub spec fn TeamList.named(self, ids: [TeamId]) -> List<Team> { ids.map(id => @listed(id)) }
 
-// No team is listed twice. This is only tested, so the claims that need it say so.
-pub spec fn TeamList.has_no_repeats(self) -> Bool {
-  every id in 0..@count() {
-    every earlier in 0..id { @listed(earlier) != @listed(id) }
-  }
-}
-
 spec fn TeamList.bytes(self) -> Int {
   @entries.size * entry_bytes + @all_members.size * member_bytes
 }
