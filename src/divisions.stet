@@ -29,8 +29,9 @@ pub type Divisions {
   pub readonly class: Class,
   diagram: Diagram,
   pub readonly fixed: List<Team> = [],
-  // How many pupils get each wish in every remaining division, or none while best is off.
-  pub readonly best_grants: Grants? = none,
+  pub readonly is_best_on: Bool = false,
+  // How many pupils get each wish in every remaining division. It's empty while best is off.
+  pub readonly best_grants: Grants = [],
   // This closes each team that would take a pupil away from a fixed one, and has the cuts for best.
   filter: Filter,
   counts: Counts,
@@ -40,19 +41,24 @@ pub type Divisions {
   claim every id, is_open in @filter.is_open {
     is_open == has_no_rival(@diagram.teams.listed(id), @fixed)
   }
-  claim is_narrowed(@class, @diagram, @filter, @best_grants)
+  claim is_narrowed(@class, @diagram, @filter, @is_best_on, @best_grants)
   claim @counts.are_exact(@diagram.nodes, @filter)
   claim every method {
     identical(@class, old @class) and identical(@diagram, old @diagram)
   }
 
-// The filter leaves the divisions whose teams are all open, or the best of those if there are
-// grants.
-spec fn is_narrowed(class: Class, diagram: Diagram, filter: Filter, best_grants: Grants?) -> Bool {
+// The filter leaves the divisions whose teams are all open, or with best on, the best of those.
+spec fn is_narrowed(
+  class: Class,
+  diagram: Diagram,
+  filter: Filter,
+  is_best_on: Bool,
+  grants: Grants,
+) -> Bool {
   eligible =
     endings(diagram.nodes, diagram.root).filter(ending => is_all_open(ending, filter.is_open))
   remaining = open_endings(diagram.nodes, filter, diagram.root)
-  grants = best_grants else return remaining == eligible
+  if not is_best_on { return remaining == eligible and grants.is_empty() }
   remaining == best_of(class, diagram.teams, eligible)
     and (remaining.size > 0) == (eligible.size > 0)
     and every division in remaining { has_grants(class, diagram.teams, division, grants, 1) }
@@ -94,7 +100,7 @@ pub proof fn remaining_have_the_fixed_teams(divisions: Divisions) {
 
   claim divisions.eligible() == with_fixed
   claim divisions.remaining()
-    == if divisions.is_best_on() {
+    == if divisions.is_best_on {
       best_of(divisions.class, divisions.diagram.teams, with_fixed)
     } else {
       with_fixed
@@ -119,7 +125,7 @@ pub fn Divisions.new(take class: Class, limit: MemoryLimit) -> Divisions {
   // Once a table hasn't fitted, no other is begun. The counts come last, so none is partial.
   claim before Budget.spend(_, _) { Budget.spend never failed }
   claim if succeeds {
-    result.fixed.is_empty() and not result.is_best_on() and result.remaining() == result.all()
+    result.fixed.is_empty() and not result.is_best_on and result.remaining() == result.all()
   }
 
   var budget = Budget.new(share_for_tables(limit))
@@ -133,8 +139,6 @@ pub fn Divisions.new(take class: Class, limit: MemoryLimit) -> Divisions {
   proof uncut_endings(diagram.nodes, filter, diagram.root)
   Divisions { class, diagram, filter, counts }
 }
-
-pub fn Divisions.is_best_on(self) -> Bool { @best_grants is not none }
 
 pub fn Divisions.count(self) -> Nat {
   claim result.value() == @remaining().size
@@ -412,7 +416,7 @@ pub fn Divisions.fix(edit self, team: Team) {
       and if succeeds { @eligible() == with_team }
   }
 
-  claim @is_best_on() == (old self).is_best_on()
+  claim @is_best_on == old @is_best_on
 
   claim if succeeds {
     @fixed.last() is some(newest) and is_same_team(newest, team) and @fixed == old @fixed + [newest]
@@ -430,10 +434,10 @@ pub fn Divisions.fix(edit self, team: Team) {
   spec start = self
   earlier = @fixed
   sorted = Team { ..team, members: team.members.sorted() }
-  @narrow(earlier + [sorted], @is_best_on())
+  @narrow(earlier + [sorted], @is_best_on)
   proof one_more_fixed(start, self, team, @fixed[earlier.size])
   if @count().is_zero() {
-    @narrow(earlier, @is_best_on())
+    @narrow(earlier, @is_best_on)
     prove @filter.is_open == start.filter.is_open
     fail FixError.leaves_none
   }
@@ -442,7 +446,7 @@ pub fn Divisions.fix(edit self, team: Team) {
 // Each division that remained before still does, unless best is on and leaves it out.
 pub spec fn Divisions.has_lost_none(self, before: Divisions) -> Bool {
   every division in before.remaining() {
-    @remaining().has(division) or (@is_best_on() and @eligible().has(division))
+    @remaining().has(division) or (@is_best_on and @eligible().has(division))
   }
 }
 
@@ -453,16 +457,16 @@ pub fn Divisions.unfix(edit self, pupil: PupilId) {
     none => fails and identical(self, old self)
   }
 
-  claim @is_best_on() == (old self).is_best_on()
+  claim @is_best_on == old @is_best_on
   claim @has_lost_none(old self) by { fewer_fixed(old self, self) }
 
   position = @fixed.find_where(team => team.members.has(pupil)) else fail FixError.not_fixed(pupil)
-  @narrow(@fixed[..position] + @fixed[position + 1..], @is_best_on())
+  @narrow(@fixed[..position] + @fixed[position + 1..], @is_best_on)
 }
 
 // While this is on, only the best remain, of the divisions that have every fixed team.
 pub fn Divisions.set_best(edit self, is_on: Bool) {
-  claim @is_best_on() == is_on and @fixed == old @fixed
+  claim @is_best_on == is_on and @fixed == old @fixed
   claim @has_lost_none(old self) by { fewer_fixed(old self, self) }
 
   @narrow(@fixed, is_on)
@@ -471,7 +475,7 @@ pub fn Divisions.set_best(edit self, is_on: Bool) {
 // Works out what remains from scratch, so that earlier questions leave no trace.
 fn Divisions.narrow(edit self, take fixed: List<Team>, is_best_on: Bool) {
   proved require every team in fixed { can_be_fixed(team, @class.pupils.size) }
-  claim @fixed == fixed and @is_best_on() == is_best_on
+  claim @fixed == fixed and @is_best_on == is_best_on
 
   teams = @diagram.teams
   for id in 0..teams.count() {
@@ -483,12 +487,13 @@ fn Divisions.narrow(edit self, take fixed: List<Team>, is_best_on: Bool) {
   }
 
   @fixed = fixed
+  @is_best_on = is_best_on
   @filter.cuts.clear()
   proof uncut_endings(@diagram.nodes, @filter, @diagram.root)
   @best_grants = if is_best_on {
     keep_best(@class, @diagram, edit @filter, edit @counts.scratch(@diagram.nodes.size))
   } else {
-    none
+    []
   }
 
   @counts.recount(@diagram.nodes, @filter)

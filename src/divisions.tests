@@ -155,8 +155,10 @@ fn expect_model_answers(class: ModelClass, seed: Int, may_ask_best: Bool) {
 
     eligible = all.filter(division => fixed.all(wanted => division.has(wanted)))
     remaining = if is_best_on { class.best(eligible) } else { eligible }
-    expect divisions.list() == remaining and divisions.is_best_on() == is_best_on
-    if divisions.best_grants is some(grants) and remaining.first() is some(division) {
+    expect divisions.list() == remaining and divisions.is_best_on == is_best_on
+    grants = divisions.best_grants
+    expect is_best_on or grants.is_empty()
+    if is_best_on and remaining.first() is some(division) {
       expect grants == List.filled_by(grants.size, at => class.pupils_getting(division, at + 1))
     }
 

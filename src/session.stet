@@ -63,7 +63,7 @@ pub fn Session.answer(edit self, question: Str) {
   claim if fails { Console.print never called }
   claim if fails {
     @divisions.fixed == old @divisions.fixed
-      and @divisions.is_best_on() == (old @divisions).is_best_on()
+      and @divisions.is_best_on == old @divisions.is_best_on
       and @divisions.remaining() == (old @divisions).remaining()
   }
 
@@ -96,8 +96,7 @@ fn why_not_understood(name: Str) -> QuestionError {
 fn Session.print_count(self) {
   count = @divisions.count()
   Console.print(if count == Nat.from_u64(1) { "1 division" } else { "{count} divisions" })
-  grants = @divisions.best_grants else return
-  for position, pupils in grants {
+  for position, pupils in @divisions.best_grants {
     if pupils == 0 { continue }
     Console.print("  wish {position + 1}: {pupils} {if pupils == 1 { "pupil" } else { "pupils" }}")
   }
@@ -189,7 +188,7 @@ fn Session.print_division(self, index: Nat) {
   teams = @divisions.at(index)
   Console.print("Division {number_of(index)} of {@divisions.count()}")
   for team in teams {
-    Console.print("  {@describe(team, marks_wishes: @divisions.is_best_on())}")
+    Console.print("  {@describe(team, marks_wishes: @divisions.is_best_on)}")
   }
 }
 
@@ -251,7 +250,7 @@ spec fn is_followed(before: Divisions, after: Divisions, from: Int, to: Nat?) ->
     some(index) => after.has_just(before.teams_at(from), index.value())
     none => {
       not after.lists_teams_once()
-        or (after.is_best_on()
+        or (after.is_best_on
           and after.eligible().has(division)
           and not after.remaining().has(division))
     }
@@ -281,7 +280,7 @@ fn Session.explain_swap(self, refusal: SwapError, start: Nat) -> Text {
     :not_allowed(project, fault) => @explain_fault(fault, @divisions.class.projects[project].name)
     :in_fixed_team(pupil) => {
       // With best on, an unfix could leave the division beaten, and with no number.
-      next = if @divisions.is_best_on() { "best off" } else { "unfix {@name(pupil)}" }
+      next = if @divisions.is_best_on { "best off" } else { "unfix {@name(pupil)}" }
       "{@name(pupil)} is in a fixed team. {advice(next, start)}"
     }
     :not_best => {

@@ -103,6 +103,6 @@ fn why_missing(divisions: Divisions, swapped: [Team], one: PupilId, other: Pupil
     if divisions.fixed.any(team => team.members.has(pupil)) { return :in_fixed_team(pupil) }
   }
 
-  if not divisions.is_best_on() { panic("the diagram lacks an allowed division") }
+  if not divisions.is_best_on { panic("the diagram lacks an allowed division") }
   :not_best
 }
