@@ -3,6 +3,7 @@
 // A division places each pupil once, so it has a given team exactly when it has no other team with
 // any of those pupils. Fixing a team therefore just closes the high edges of its rivals' nodes.
 // While best is on, the edges that only lead to worse divisions are closed as well.
+part divisions/terms
 part proofs/finding, proofs/fixing
 
 import big { Nat }
@@ -62,30 +63,6 @@ spec fn is_narrowed(
   remaining == best_of(class, diagram.teams, eligible)
     and (remaining.size > 0) == (eligible.size > 0)
     and every division in remaining { has_grants(class, diagram.teams, division, grants, 1) }
-}
-
-// Lists all the divisions in the diagram, whatever is fixed. Each is a list of teams' ids.
-pub spec fn Divisions.all(self) -> List<Ending> { endings(@diagram.nodes, @diagram.root) }
-
-// Lists the divisions that would remain with best off.
-pub spec fn Divisions.eligible(self) -> List<Ending> {
-  @all().filter(division => is_all_open(division, @filter.is_open))
-}
-
-// Lists the divisions that remain, in the order of their numbers.
-pub spec fn Divisions.remaining(self) -> List<Ending> {
-  open_endings(@diagram.nodes, @filter, @diagram.root)
-}
-
-pub spec fn Divisions.has_team(self, division: Ending, team: Team) -> Bool {
-  any id in division { is_same_team(@diagram.teams.listed(id), team) }
-}
-
-// That the search only finds such divisions is tested, so the claims that need it say so.
-pub spec fn Divisions.places_everyone_once(self) -> Bool {
-  every division in @all() {
-    is_partition(@diagram.teams.named(division), @class.pupils.size)
-  }
 }
 
 // After any questions, what remains is exactly the divisions that have every fixed team, or with
@@ -244,32 +221,6 @@ pub fn Divisions.index_of(self, teams: [Team]) -> Nat? {
   if id == complete and left.is_empty() { index } else { none }
 }
 
-// The teams of the remaining division with this index.
-pub spec fn Divisions.teams_at(self, index: Int) -> List<Team> {
-  claim every team in result { team.members.is_sorted() }
-
-  @diagram.teams.named(@remaining().get(index) else [])
-}
-
-// A division with this index remains, and it has these teams and no others.
-pub spec fn Divisions.has_just(self, teams: [Team], index: Int) -> Bool {
-  0 <= index < @remaining().size
-    and (every team in teams { @teams_at(index).has(team) })
-    and every team in @teams_at(index) { teams.has(team) }
-}
-
-// No team is listed twice. This is only tested, so the claims that need it say so.
-pub spec fn Divisions.lists_teams_once(self) -> Bool {
-  every id in 0..@diagram.teams.count() {
-    every earlier in 0..id { @diagram.teams.listed(earlier) != @diagram.teams.listed(id) }
-  }
-}
-
-// Some remaining division has this team.
-pub spec fn Divisions.is_possible(self, id: Int) -> Bool {
-  any division in @remaining() { includes(division, id) }
-}
-
 // Visits every allowed team, or just those that are in a remaining division, in the class's order.
 pub fn Divisions.each_team(self, only_possible: Bool, visit: fn(Team)) {
   for id in @team_ids(only_possible) { visit(@diagram.teams.team(id)) }
@@ -295,17 +246,6 @@ fn Divisions.team_ids(self, only_possible: Bool) -> List<TeamId> {
     (a, b) => (teams.project(a), teams.members(a)) < (teams.project(b), teams.members(b))
   )
   ids
-}
-
-// Some remaining division has these two different pupils in one team.
-pub spec fn Divisions.are_partners(self, one: Int, other: Int) -> Bool {
-  any division in @remaining() {
-    any id in division { pairs(@diagram.teams.listed(id).members, one, other) }
-  }
-}
-
-spec fn pairs(members: [PupilId], one: Int, other: Int) -> Bool {
-  one != other and includes(members, one) and includes(members, other)
 }
 
 // Returns a table of whether two different pupils share a team in some remaining division.
@@ -440,13 +380,6 @@ pub fn Divisions.fix(edit self, team: Team) {
     @narrow(earlier, @is_best_on)
     prove @filter.is_open == start.filter.is_open
     fail FixError.leaves_none
-  }
-}
-
-// Each division that remained before still does, unless best is on and leaves it out.
-pub spec fn Divisions.has_lost_none(self, before: Divisions) -> Bool {
-  every division in before.remaining() {
-    @remaining().has(division) or (@is_best_on and @eligible().has(division))
   }
 }
 
