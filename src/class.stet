@@ -1,5 +1,6 @@
 // A class as the teacher describes it: projects, pupils and the limits on their teams.
 import unicode
+import ./input
 
 // Positions in a Class's lists, which are in the order of the class file.
 pub type PupilId = u32
@@ -49,19 +50,12 @@ pub type NameError = unknown_project(Text) | unknown_pupil(Text) | repeated(Text
 NameError is Shown {
   fn text(self) -> Text {
     match self {
-      :unknown_project(name) => "no project called {excerpt(name)} has been listed"
-      :unknown_pupil(name) => "no pupil called {excerpt(name)} has been listed"
-      :repeated(name) => "{excerpt(name)} is named twice"
+      :unknown_project(name) => "no project called {input.excerpt(name)} has been listed"
+      :unknown_pupil(name) => "no pupil called {input.excerpt(name)} has been listed"
+      :repeated(name) => "{input.excerpt(name)} is named twice"
       :invisible => "a name has only invisible characters"
     }
   }
-}
-
-const excerpt_bytes = 200
-
-// Shortens input that's quoted in a message, since printing one takes several copies of it.
-pub fn excerpt(input: Str) -> Text {
-  if input.size > excerpt_bytes { "{input.first_bytes(excerpt_bytes)}..." } else { input }
 }
 
 // These can't be seen, and often come along with pasted text.

@@ -3,8 +3,8 @@
 //     project Robots size 3-4 teams 1
 //     pupil Ann wants Robots Garden
 //     apart Ann Bo  # A comment runs to the end of its line.
-import unicode
 import ./class { Class, Limits, Project, all_wishes, any_number }
+import ./input
 
 pub type ParseError = bad_line(line_number: Int, reason: Text) | no_pupils
 
@@ -33,7 +33,7 @@ SyntaxError is Shown {
 
 pub fn parse(text: Str, wish_limit: Size = all_wishes) -> Class {
   var parsed = Class.new(wish_limit), line_number = 0
-  for line in lines(text.trim_prefix("\u{feff}")) {
+  for line in input.lines(text.trim_prefix("\u{feff}")) {
     line_number += 1
     add_line(edit parsed, line) catch e { fail ParseError.bad_line(line_number, "{e}") }
   }
@@ -42,32 +42,8 @@ pub fn parse(text: Str, wish_limit: Size = all_wishes) -> Class {
   parsed
 }
 
-// A line ends at everything that an editor may show as a new line, so that a comment can't hide
-// what follows it. They come one at a time, since a list would take 16 bytes for each empty line.
-pub type Lines { rest: Str }
-
-pub fn lines(text: Str) -> Lines { Lines { rest: text } }
-
-pub Lines is Iterator {
-  fn next(edit self) -> Str? {
-    if @rest.is_empty() { return none }
-    (line, after) = unicode.split_prefix_where(@rest, c => not is_line_break(c))
-    @rest = after[unicode.first_graphemes(after, 1).size..]  // CR LF is one grapheme.
-    line
-  }
-}
-
-fn is_line_break(c: Char) -> Bool { c is '\n'..='\r' | '\u{85}' | '\u{2028}' | '\u{2029}' }
-
-// Returns a line's words, up to the first that begins a comment. So a project may be called C#.
-pub fn words(line: Str) -> List<Str> {
-  var all = line.words().list()
-  if all.find_where(word => word.starts_with("#")) is some(comment) { all.truncate(comment) }
-  all
-}
-
 fn add_line(edit parsed: Class, line: Str) {
-  parts = words(line)
+  parts = input.words(line)
   if parts.any(word => word.char_list().any(c => c.is_unsafe_to_print())) {
     fail SyntaxError.unprintable
   }

@@ -8,11 +8,12 @@ import printf
 import settings
 import system
 import ./budget { MemoryLimit, largest_file, left_after_reading, longest_question }
-import ./class { Class, all_wishes, excerpt }
+import ./class { Class, all_wishes }
 import ./class_file
 import ./dice { Dice }
 import ./divisions { Divisions }
 import ./session { QuestionError, Session }
+import ./input
 
 // Counts, filters and draws the divisions of a class into project teams.
 data Options {
@@ -103,12 +104,12 @@ fn main() -> u8 {
 // questions may depend on that one.
 fn answer_stdin(edit session: Session, max_line_bytes: Size) -> u8 {
   is_interactive = Terminal.is_terminal(:input)
-  var input = io.stdin()
+  var stdin = io.stdin()
   if is_interactive {
     io.print_error("Ready. Type help for the questions, or Ctrl-D to leave.")
   }
 
-  while input.read_line(max_line_bytes) is some(line) {
+  while stdin.read_line(max_line_bytes) is some(line) {
     if not answer(edit session, line.utf8_lossy(), is_argument: false) and not is_interactive {
       return exit_bad_question
     }
@@ -119,9 +120,9 @@ fn answer_stdin(edit session: Session, max_line_bytes: Size) -> u8 {
 
 // Answers the question on each line. If one is refused, it stops there and returns false.
 fn answer(edit session: Session, text: Str, is_argument: Bool) -> Bool {
-  for question in class_file.lines(text) {
+  for question in input.lines(text) {
     session.answer(question) catch e {
-      var message = "{excerpt(question)}: {e}"
+      var message = "{input.excerpt(question)}: {e}"
       if is_argument and e is QuestionError(:unknown_question | :wrong_form(_)) {
         message.add(". A question of several words needs quotes")
       }

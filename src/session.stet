@@ -1,11 +1,11 @@
 // Answers the teacher's questions, a line at a time.
 import big { Nat }
 import ./class { PupilId }
-import ./class_file
 import ./dice { Dice }
 import ./divisions { Divisions, FixError }
 import ./rules { Team, TeamFault }
 import ./swap { SwapError, swapped_index }
+import ./input
 
 // Each form that a question may have, and what it answers.
 const forms: List<(Text, Text)> = [
@@ -67,7 +67,7 @@ pub fn Session.answer(edit self, question: Str) {
       and @divisions.remaining() == (old @divisions).remaining()
   }
 
-  words = class_file.words(question)
+  words = input.words(question)
   match words {
     [] => {}
     ["help"] => Console.print(help)

@@ -1,6 +1,7 @@
 // These tests ask as a teacher would, and go only by what's printed.
 import random { Rng }
 import ./budget { max_limit }
+import ./class_file
 import ./helpers { two_ways_each, with_marks }
 import ./model { ModelClass, ModelDivision, ModelTeam, crowded_class, random_class, with_swap }
 
