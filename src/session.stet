@@ -1,6 +1,6 @@
 // Answers the teacher's questions, a line at a time.
 import big { Nat }
-import ./class { PupilId }
+import ./class { NameError, PupilId }
 import ./dice { Dice }
 import ./divisions { Divisions, FixError }
 import ./rules { Team, TeamFault }
@@ -80,10 +80,10 @@ pub fn Session.answer(edit self, question: Str) {
     ["swap", number, _, _] => @swap(number, words[2..])
     ["fix", project, _, ..] => @fix(project, words[2..])
     ["unfix", pupil] => @unfix(pupil)
-    ["unfix", pupil, number] => @follow(number, :unfix(pupil))
+    ["unfix", pupil, number] => @follow(number, (edit session) => session.unfix(pupil))
     ["best"] => @set_best(true)
     ["best", "off"] => @set_best(false)
-    ["best", "off", number] => @follow(number, :best_off)
+    ["best", "off", number] => @follow(number, (edit session) => session.set_best(false))
     [name, ..] => fail why_not_understood(name)
   }
 }
@@ -210,36 +210,25 @@ fn Session.set_best(edit self, is_on: Bool) {
   @print_count()
 }
 
-// A question that brings divisions back, and so numbers them afresh.
-type Release = unfix(pupil: Str) | best_off
-
-// Answers it, and then says what has become of the division that had this number.
-fn Session.follow(edit self, digits: Str, release: Release) {
-  claim before print_new_number(from, to) {
+// Makes a change that numbers the divisions afresh, and then says what has become of the division
+// that had this number.
+fn Session.follow(
+  edit self,
+  digits: Str,
+  change: fn(edit Session) fails QuestionError | NameError,
+) {
+  claim if succeeds { print_new_number called }
+  claim every print_new_number(from, to) returned _ {
     Nat.parse_decimal(digits, digits.size) is some(number)
       and number.value() == from.value() + 1
-      and last Session.index_after(_, _, start) returned found
-      and start == from
-      and found == to
+      and is_followed(old @divisions, @divisions, from.value(), to)
   }
 
   start = @parse_index(digits)
-  print_new_number(start, @index_after(release, start))
-}
-
-// Answers it, and returns the new index of the division that had this one.
-fn Session.index_after(edit self, release: Release, index: Nat) -> Nat? {
-  claim if succeeds {
-    is_followed(old @divisions, @divisions, index.value(), result)
-  }
-
-  teams = @divisions.at(index)
-  match release {
-    :unfix(pupil) => @unfix(pupil)
-    :best_off => @set_best(false)
-  }
-
-  @divisions.index_of(teams)
+  teams = @divisions.at(start)
+  change(edit self)
+  prove @divisions.has_lost_none(old @divisions)
+  print_new_number(start, @divisions.index_of(teams))
 }
 
 // The new index has exactly the teams that the old one had. There's none only if best is on, and
