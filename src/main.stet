@@ -12,7 +12,8 @@ import ./class { Class, all_wishes }
 import ./class_file
 import ./dice { Dice }
 import ./divisions { Divisions }
-import ./session { QuestionError, Session }
+import ./question { NotUnderstood }
+import ./session { Session }
 import ./input
 
 // Counts, filters and draws the divisions of a class into project teams.
@@ -123,7 +124,7 @@ fn answer(edit session: Session, text: Str, is_argument: Bool) -> Bool {
   for question in input.lines(text) {
     session.answer(question) catch e {
       var message = "{input.excerpt(question)}: {e}"
-      if is_argument and e is QuestionError(:unknown_question | :wrong_form(_)) {
+      if is_argument and e is NotUnderstood(_) {
         message.add(". A question of several words needs quotes")
       }
 

@@ -3,50 +3,16 @@ import big { Nat }
 import ./class { NameError, PupilId }
 import ./dice { Dice }
 import ./divisions { Divisions, FixError }
+import ./question
 import ./rules { Team, TeamFault }
 import ./swap { SwapError, swapped_index }
 import ./input
 
-// Each form that a question may have, and what it answers.
-const forms: List<(Text, Text)> = [
-  ("count", "how many divisions remain"),
-  ("partners [PUPIL...]", "who can still work with each pupil, or with these"),
-  ("teams", "the teams that are in a remaining division"),
-  ("teams all", "every allowed team, even one that's in no division"),
-  ("show NUMBER", "the division with this number, from 1 up to the count"),
-  ("draw", "one of the remaining divisions, each as likely as any other"),
-  (
-    "swap NUMBER PUPIL PUPIL",
-    "the division with this number, as it would be if these two changed places",
-  ),
-  ("fix PROJECT PUPIL...", "keep only the divisions that have this team, and number them afresh"),
-  ("unfix PUPIL", "release the fixed team that this pupil is in"),
-  ("unfix PUPIL NUMBER", "the same, and say the new number of the division that had this one"),
-  ("best", "keep only the divisions that meet the pupils' wishes best"),
-  ("best off", "go back to all the divisions that have the fixed teams"),
-  ("best off NUMBER", "the same, and say the new number of the division that had this one"),
-  ("help", "this list"),
-]
-
-const help = """
-  {forms.map(((form, answer)) => "{form.pad_end(23)}  {answer}").join("\n")}
-
-  On the command line, a question of several words needs quotes, as in 'show 5'.
-  To use only each pupil's first N wishes, start the program with --wishes N.
-  """
-
-pub type QuestionError =
-  | unknown_question
-  | wrong_form(right_forms: List<Text>)
-  | bad_number(count: Nat)
-  | no_divisions
-  | refused_change(reason: Text)
+pub type QuestionError = bad_number(count: Nat) | no_divisions | refused_change(reason: Text)
 
 QuestionError is Shown {
   fn text(self) -> Text {
     match self {
-      :unknown_question => "that isn't a question, and help lists those that are"
-      :wrong_form(right_forms) => "expected `{right_forms.join("` or `")}`"
       :bad_number(count) => "the divisions are numbered from 1 to {count}"
       :no_divisions => "the class has no divisions"
       :refused_change(reason) => reason
@@ -59,7 +25,7 @@ pub type Session { divisions: Divisions, dice: Dice }
 pub fn Session.new(take divisions: Divisions, dice: Dice) -> Session { Session { divisions, dice } }
 
 // A question that's refused prints nothing and changes nothing.
-pub fn Session.answer(edit self, question: Str) {
+pub fn Session.answer(edit self, line: Str) {
   claim if fails { Console.print never called }
   claim if fails {
     @divisions.fixed == old @divisions.fixed
@@ -67,30 +33,23 @@ pub fn Session.answer(edit self, question: Str) {
       and @divisions.remaining() == (old @divisions).remaining()
   }
 
-  words = input.words(question)
-  match words {
-    [] => {}
-    ["help"] => Console.print(help)
-    ["count"] => @print_count()
-    ["partners", ..] => @print_partners(words[1..])
-    ["teams"] => @print_teams(only_possible: true)
-    ["teams", "all"] => @print_teams(only_possible: false)
-    ["show", number] => @show(number)
-    ["draw"] => @draw()
-    ["swap", number, _, _] => @swap(number, words[2..])
-    ["fix", project, _, ..] => @fix(project, words[2..])
-    ["unfix", pupil] => @unfix(pupil)
-    ["unfix", pupil, number] => @follow(number, (edit session) => session.unfix(pupil))
-    ["best"] => @set_best(true)
-    ["best", "off"] => @set_best(false)
-    ["best", "off", number] => @follow(number, (edit session) => session.set_best(false))
-    [name, ..] => fail why_not_understood(name)
+  words = input.words(line)
+  asked = question.parse(words) else return
+  match asked {
+    :help => Console.print(question.help)
+    :count => @print_count()
+    :partners(pupils) => @print_partners(pupils)
+    :teams(only_possible) => @print_teams(only_possible)
+    :show(number) => @show(number)
+    :draw => @draw()
+    :swap(number, pupils) => @swap(number, pupils)
+    :fix(project, pupils) => @fix(project, pupils)
+    :unfix(pupil, none) => @unfix(pupil)
+    :unfix(pupil, some(number)) => @follow(number, (edit session) => session.unfix(pupil))
+    :best => @set_best(true)
+    :best_off(none) => @set_best(false)
+    :best_off(some(number)) => @follow(number, (edit session) => session.set_best(false))
   }
-}
-
-fn why_not_understood(name: Str) -> QuestionError {
-  right_forms = forms.map(((form, _)) => form).filter(form => form.cut(' ').0 == name)
-  if right_forms.is_empty() { :unknown_question } else { :wrong_form(right_forms) }
 }
 
 fn Session.print_count(self) {
