@@ -111,6 +111,8 @@ pub fn Class.most_wishes(self) -> Size {
   @pupils.map(pupil => pupil.projects.size).max() else 0
 }
 
+pub fn Class.pupil_name(self, pupil: PupilId) -> Str { @pupils[pupil].name }
+
 pub fn Class.find_project(self, name: Str) -> ProjectId {
   @project_ids.get(key_of(name)) else fail NameError.unknown_project(name)
 }

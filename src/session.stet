@@ -2,23 +2,12 @@
 import big { Nat }
 import ./class { NameError, PupilId }
 import ./dice { Dice }
-import ./divisions { Divisions, FixError }
+import ./divisions { Divisions, number_of }
 import ./question
-import ./rules { Team, TeamFault }
-import ./swap { SwapError, swapped_index }
+import ./refusal { Refusal }
+import ./rules { Team }
+import ./swap { swapped_index }
 import ./input
-
-pub type QuestionError = bad_number(count: Nat) | no_divisions | refused_change(reason: Text)
-
-QuestionError is Shown {
-  fn text(self) -> Text {
-    match self {
-      :bad_number(count) => "the divisions are numbered from 1 to {count}"
-      :no_divisions => "the class has no divisions"
-      :refused_change(reason) => reason
-    }
-  }
-}
 
 pub type Session { divisions: Divisions, dice: Dice }
 
@@ -86,7 +75,7 @@ fn Session.print_teams(self, only_possible: Bool) {
 
 fn Session.nonzero_count(self) -> Nat {
   count = @divisions.count()
-  if count.is_zero() { fail QuestionError.no_divisions }
+  if count.is_zero() { fail refusal.no_divisions() }
   count
 }
 
@@ -103,16 +92,10 @@ fn Session.show(self, digits: Str) {
 // Returns the index of the remaining division that has this number.
 fn Session.parse_index(self, digits: Str) -> Nat {
   count = @nonzero_count()
-  number = Nat.parse_decimal(digits, digits.size) else fail QuestionError.bad_number(count)
-  index = number.checked_sub(Nat.from_u64(1)) else fail QuestionError.bad_number(count)
-  if index.compare(count) >= 0 { fail QuestionError.bad_number(count) }
+  number = Nat.parse_decimal(digits, digits.size) else fail refusal.bad_number(count)
+  index = number.checked_sub(Nat.from_u64(1)) else fail refusal.bad_number(count)
+  if index.compare(count) >= 0 { fail refusal.bad_number(count) }
   index
-}
-
-fn number_of(index: Nat) -> Nat {
-  claim result.value() == index.value() + 1
-
-  index.add(Nat.from_u64(1))
 }
 
 fn Session.draw(edit self) {
@@ -137,7 +120,7 @@ fn Session.swap(self, digits: Str, names: [Str]) {
   start = @parse_index(digits)
   pair = @divisions.class.find_pupils(names)
   index = swapped_index(@divisions, start, pair[0], pair[1]) catch e {
-    fail QuestionError.refused_change(@explain_swap(e, start))
+    fail refusal.of_swap(@divisions, e, start)
   }
 
   @print_division(index)
@@ -154,13 +137,13 @@ fn Session.print_division(self, index: Nat) {
 fn Session.fix(edit self, project: Str, pupils: [Str]) {
   class = @divisions.class
   team = Team { project: class.find_project(project), members: class.find_pupils(pupils) }
-  @divisions.fix(team) catch e { fail QuestionError.refused_change(@explain(e)) }
+  @divisions.fix(team) catch e { fail refusal.of_fix_or_unfix(@divisions.class, e) }
   @print_count()
 }
 
 fn Session.unfix(edit self, name: Str) {
   pupil = @divisions.class.find_pupil(name)
-  @divisions.unfix(pupil) catch e { fail QuestionError.refused_change(@explain(e)) }
+  @divisions.unfix(pupil) catch e { fail refusal.of_fix_or_unfix(@divisions.class, e) }
   @print_count()
 }
 
@@ -171,11 +154,7 @@ fn Session.set_best(edit self, is_on: Bool) {
 
 // Makes a change that numbers the divisions afresh, and then says what has become of the division
 // that had this number.
-fn Session.follow(
-  edit self,
-  digits: Str,
-  change: fn(edit Session) fails QuestionError | NameError,
-) {
+fn Session.follow(edit self, digits: Str, change: fn(edit Session) fails Refusal | NameError) {
   claim if succeeds { print_new_number called }
   claim every print_new_number(from, to) returned _ {
     Nat.parse_decimal(digits, digits.size) is some(number)
@@ -210,45 +189,6 @@ fn print_new_number(from: Nat, to: Nat?) {
     Console.print("Division {number_of(from)} is now Division {number_of(index)}")
   } else {
     Console.print("Division {number_of(from)} is no longer among the best")
-  }
-}
-
-fn Session.explain(self, refusal: FixError) -> Text {
-  match refusal {
-    :not_allowed(fault) => @explain_fault(fault, "that project")
-    :already_fixed(pupil) => "{@name(pupil)} is already in a fixed team"
-    :not_fixed(pupil) => "{@name(pupil)} isn't in a fixed team"
-    :leaves_none => "no remaining division has that team"
-  }
-}
-
-fn Session.explain_swap(self, refusal: SwapError, start: Nat) -> Text {
-  match refusal {
-    :same_team => "they're already in the same team"
-    :not_allowed(project, fault) => @explain_fault(fault, @divisions.class.projects[project].name)
-    :in_fixed_team(pupil) => {
-      // With best on, an unfix could leave the division beaten, and with no number.
-      next = if @divisions.is_best_on { "best off" } else { "unfix {@name(pupil)}" }
-      "{@name(pupil)} is in a fixed team. {advice(next, start)}"
-    }
-    :not_best => {
-      "the result isn't one of the best divisions, so it has no number while best is on. "
-        + advice("best off", start)
-    }
-  }
-}
-
-fn advice(question: Str, start: Nat) -> Text {
-  "Ask `{question} {number_of(start)}`, and then swap in the division that it names"
-}
-
-fn Session.explain_fault(self, fault: TeamFault, project: Str) -> Text {
-  match fault {
-    :closed => "the project is closed"
-    :wrong_size => "the project doesn't allow a team of that size"
-    :not_signed_up(pupil) => "{@name(pupil)} didn't sign up for {project}"
-    :wish_left_out(pupil) => "--wishes left out {@name(pupil)}'s wish for {project}"
-    :kept_apart(one, other) => "{@name(one)} and {@name(other)} must be kept apart"
   }
 }
 

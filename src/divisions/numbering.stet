@@ -1,6 +1,12 @@
-// Finds the division that has an index, and the index that a division has. An index is a division's
-// number less 1.
+// Finds the division that has an index, and the index that a division has.
 part of divisions
+
+// Indexes count from 0, and the numbers that the teacher sees count from 1.
+pub fn number_of(index: Nat) -> Nat {
+  claim result.value() == index.value() + 1
+
+  index.add(Nat.from_u64(1))
+}
 
 // Returns a different division for each index below the count, with its teams in the class's order.
 pub fn Divisions.at(self, index: Nat) -> List<Team> {
