@@ -1,13 +1,15 @@
-// Answers the teacher's questions, a line at a time.
+// Answers the teacher's questions, a line at a time. question.stet reads them, and reply.stet and
+// refusal.stet have the wording.
 import big { Nat }
-import ./class { NameError, PupilId }
+import ./class { NameError }
 import ./dice { Dice }
-import ./divisions { Divisions, number_of }
+import ./divisions { Divisions }
+import ./input
 import ./question
 import ./refusal { Refusal }
+import ./reply
 import ./rules { Team }
 import ./swap { swapped_index }
-import ./input
 
 pub type Session { divisions: Divisions, dice: Dice }
 
@@ -26,9 +28,9 @@ pub fn Session.answer(edit self, line: Str) {
   asked = question.parse(words) else return
   match asked {
     :help => Console.print(question.help)
-    :count => @print_count()
-    :partners(pupils) => @print_partners(pupils)
-    :teams(only_possible) => @print_teams(only_possible)
+    :count => reply.print_count(@divisions)
+    :partners(pupils) => reply.print_partners(@divisions, @divisions.class.find_pupils(pupils))
+    :teams(only_possible) => reply.print_teams(@divisions, only_possible)
     :show(number) => @show(number)
     :draw => @draw()
     :swap(number, pupils) => @swap(number, pupils)
@@ -39,38 +41,6 @@ pub fn Session.answer(edit self, line: Str) {
     :best_off(none) => @set_best(false)
     :best_off(some(number)) => @follow(number, (edit session) => session.set_best(false))
   }
-}
-
-fn Session.print_count(self) {
-  count = @divisions.count()
-  Console.print(if count == Nat.from_u64(1) { "1 division" } else { "{count} divisions" })
-  for position, pupils in @divisions.best_grants {
-    if pupils == 0 { continue }
-    Console.print("  wish {position + 1}: {pupils} {if pupils == 1 { "pupil" } else { "pupils" }}")
-  }
-}
-
-fn Session.print_partners(self, names: [Str]) {
-  everyone = List.filled_by(@divisions.class.pupils.size, id => u32(id))
-  named = @divisions.class.find_pupils(names)
-  pupils = if named.is_empty() { everyone[..] } else { named[..] }
-  are_partners = @divisions.partners()
-  for pupil in pupils {
-    partners = everyone.filter(other => are_partners[pupil][other])
-    Console.print(
-      "{@name(pupil)}: {if partners.is_empty() { "(nobody)" } else { @names(partners) }}"
-    )
-  }
-}
-
-fn Session.print_teams(self, only_possible: Bool) {
-  var count = 0
-  @divisions.each_team(only_possible, team => {
-    Console.print(@describe(team, marks_wishes: false))
-    count += 1
-  })
-
-  Console.print(if count == 1 { "1 team" } else { "{count} teams" })
 }
 
 fn Session.nonzero_count(self) -> Nat {
@@ -86,7 +56,7 @@ fn Session.show(self, digits: Str) {
     asked is some(number) and number.value() == index.value() + 1
   }
 
-  @print_division(@parse_index(digits))
+  reply.print_division(@divisions, @parse_index(digits))
 }
 
 // Returns the index of the remaining division that has this number.
@@ -104,7 +74,7 @@ fn Session.draw(edit self) {
   claim before Divisions.at(_, index) { last Dice.below returned thrown and thrown == index }
   claim Dice.below.calls.size <= 1
 
-  @print_division(@dice.below(@nonzero_count()))
+  reply.print_division(@divisions, @dice.below(@nonzero_count()))
 }
 
 // This doesn't edit the session, so it can't change a later answer.
@@ -113,7 +83,7 @@ fn Session.swap(self, digits: Str, names: [Str]) {
     Nat.parse_decimal(digits, digits.size) is some(number) and number.value() == from.value() + 1
   }
 
-  claim before Session.print_division(_, shown) {
+  claim before reply.print_division(_, shown) {
     last swapped_index returned found and found == shown
   }
 
@@ -123,40 +93,32 @@ fn Session.swap(self, digits: Str, names: [Str]) {
     fail refusal.of_swap(@divisions, e, start)
   }
 
-  @print_division(index)
-}
-
-fn Session.print_division(self, index: Nat) {
-  teams = @divisions.at(index)
-  Console.print("Division {number_of(index)} of {@divisions.count()}")
-  for team in teams {
-    Console.print("  {@describe(team, marks_wishes: @divisions.is_best_on)}")
-  }
+  reply.print_division(@divisions, index)
 }
 
 fn Session.fix(edit self, project: Str, pupils: [Str]) {
   class = @divisions.class
   team = Team { project: class.find_project(project), members: class.find_pupils(pupils) }
   @divisions.fix(team) catch e { fail refusal.of_fix_or_unfix(@divisions.class, e) }
-  @print_count()
+  reply.print_count(@divisions)
 }
 
 fn Session.unfix(edit self, name: Str) {
   pupil = @divisions.class.find_pupil(name)
   @divisions.unfix(pupil) catch e { fail refusal.of_fix_or_unfix(@divisions.class, e) }
-  @print_count()
+  reply.print_count(@divisions)
 }
 
 fn Session.set_best(edit self, is_on: Bool) {
   @divisions.set_best(is_on)
-  @print_count()
+  reply.print_count(@divisions)
 }
 
 // Makes a change that numbers the divisions afresh, and then says what has become of the division
 // that had this number.
 fn Session.follow(edit self, digits: Str, change: fn(edit Session) fails Refusal | NameError) {
-  claim if succeeds { print_new_number called }
-  claim every print_new_number(from, to) returned _ {
+  claim if succeeds { reply.print_new_number called }
+  claim every reply.print_new_number(from, to) returned _ {
     Nat.parse_decimal(digits, digits.size) is some(number)
       and number.value() == from.value() + 1
       and is_followed(old @divisions, @divisions, from.value(), to)
@@ -166,7 +128,7 @@ fn Session.follow(edit self, digits: Str, change: fn(edit Session) fails Refusal
   teams = @divisions.at(start)
   change(edit self)
   prove @divisions.has_lost_none(old @divisions)
-  print_new_number(start, @divisions.index_of(teams))
+  reply.print_new_number(start, @divisions.index_of(teams))
 }
 
 // The new index has exactly the teams that the old one had. There's none only if best is on, and
@@ -183,28 +145,3 @@ spec fn is_followed(before: Divisions, after: Divisions, from: Int, to: Nat?) ->
     }
   }
 }
-
-fn print_new_number(from: Nat, to: Nat?) {
-  if to is some(index) {
-    Console.print("Division {number_of(from)} is now Division {number_of(index)}")
-  } else {
-    Console.print("Division {number_of(from)} is no longer among the best")
-  }
-}
-
-fn Session.describe(self, team: Team, marks_wishes: Bool) -> Text {
-  class = @divisions.class
-  var line = "{class.projects[team.project].name}:"
-  for member in team.members {
-    line.add(" {@name(member)}")
-    if not marks_wishes { continue }
-    wish = class.pupils[member].wish_number(team.project)
-    if wish > 1 { line.add(" ({wish})") }
-  }
-
-  line
-}
-
-fn Session.names(self, pupils: [PupilId]) -> Text { pupils.map(pupil => @name(pupil)).join(" ") }
-
-fn Session.name(self, pupil: PupilId) -> Str { @divisions.class.pupils[pupil].name }
