@@ -12,8 +12,31 @@ const four = """
   apart Ann Bo
   """
 
+const six = """
+  project Play size 2-6 teams 0
+  project Robots size 2-3 teams 1
+  project Garden size 2-3 teams 1
+  project Radio size 2 teams 0-1
+  pupil Ann wants Play Robots Garden
+  pupil Bo wants Robots Play Garden Radio
+  pupil Cy wants Robots Radio Garden
+  pupil Di wants Play Garden
+  pupil Eve wants Garden Play Robots Radio
+  pupil Finn wants Radio Robots Garden
+  apart Ann Bo
+  """
+
+const example: [u8] = embed "../examples/class.txt"
+
+const best_of_example = "78 divisions\n  wish 1: 9 pupils\n  wish 2: 3 pupils"
+
+const needs_quotes = "A question of several words needs quotes"
+
+// Runs the scene with these class files on the disk. The one called odd has no divisions.
 fn with_tool(scene: fn()) {
-  scenarios.run(main, autostart: false, files: [("four", four), ("typo", "\npupl Ann")], scene)
+  odd = one_project(5, "size 2")
+  files: [(Str, [u8]); 4] = [("four", four), ("six", six), ("example", example), ("odd", odd)]
+  scenarios.run(main, autostart: false, files: files, scene)
 }
 
 fn refused(exit_code: u8, message: Str) -> CommandResult {
@@ -98,14 +121,14 @@ test "someone at a terminal can go on after a question that's refused" with scen
 
 test "a class that's too complex is refused, with no count" with scenarios {
   with_tool(() => {
-    write_file("twelve", one_project(12, "size 3"))
-    expect run_command("twelve count --memory 3M") == printed(["15400 divisions"])
-    expect run_command("twelve count --memory 2100K")
+    write_file("threes", one_project(12, "size 3"))
+    expect run_command("threes count --memory 3M") == printed(["15400 divisions"])
+    expect run_command("threes count --memory 2100K")
       == refused(3, "the class is too complex for the --memory limit of 2.1 MiB")
-    expect run_command("twelve count --memory 20K")
+    expect run_command("threes count --memory 20K")
       == refused(3, "the class is too complex for the --memory limit of 20.0 KiB")
-    expect run_command("twelve count --memory 33G").exit_code == 2
-    expect run_command("twelve count --memory lots").exit_code == 2
+    expect run_command("threes count --memory 33G").exit_code == 2
+    expect run_command("threes count --memory lots").exit_code == 2
   })
 }
 
@@ -144,6 +167,7 @@ test "a refusal quotes just the start of a long question or name" with scenarios
 test "a class file that's missing or wrong is refused" with scenarios {
   with_tool(() => {
     expect run_command("x") == refused(2, "\"x\": no such file or folder")
+    write_file("typo", "\npupl Ann")
     expect run_command("typo")
       == refused(2, "typo: line 2: a line begins with project, pupil or apart")
   })
@@ -226,8 +250,7 @@ test "a draw is the division that has its number, and a seed repeats it" with sc
 
 test "a seed goes on giving the same draws, also after fix and best" with scenarios {
   with_tool(() => {
-    write_file("class", twelve)
-    expect run_command("class draw 'fix Robots Ann Finn Jo' draw best draw --seed 1") == printed([
+    expect run_command("example draw 'fix Robots Ann Finn Jo' draw best draw --seed 1") == printed([
       "Division 589 of 1050",
       "  Robots: Bo Finn Jo",
       "  Garden: Ann Eve",
@@ -263,7 +286,6 @@ test "without a seed, each run draws afresh" with scenarios {
 
 test "a class with no divisions has a count, but nothing to draw" with scenarios {
   with_tool(() => {
-    write_file("odd", one_project(5, "size 2"))
     expect run_command("odd count") == printed(["0 divisions"])
     expect run_command("odd draw") == refused(1, "draw: the class has no divisions")
   })
@@ -303,11 +325,11 @@ test "a team that can't be fixed is refused, with the reason" with scenarios {
 
 test "a team can't be fixed if no division has both it and a fixed one" with scenarios {
   with_tool(() => {
-    write_file("class", twelve)
-    expect run_command("class 'fix Robots Ann Finn Jo' 'fix Radio Cy Ida' count") == CommandResult {
-      ..refused(1, "fix Radio Cy Ida: no remaining division has that team"),
-      stdout: "46 divisions\n",
-    }
+    expect run_command("example 'fix Robots Ann Finn Jo' 'fix Radio Cy Ida' count")
+      == CommandResult {
+        ..refused(1, "fix Radio Cy Ida: no remaining division has that team"),
+        stdout: "46 divisions\n",
+      }
   })
 }
 
@@ -327,7 +349,6 @@ test "partners and teams go by whole divisions" with scenarios {
     expect run_command("four 'teams all'").stdout
       .ends_with("Robots: Cy Di\nGarden: Ann Cy\n6 teams\n")
 
-    write_file("odd", one_project(5, "size 2"))
     expect run_command("odd 'partners s0' teams") == printed(["s0: (nobody)", "0 teams"])
   })
 }
@@ -397,23 +418,8 @@ test "a pupil who wants only closed projects leaves no divisions" with scenarios
   })
 }
 
-const six = """
-  project Play size 2-6 teams 0
-  project Robots size 2-3 teams 1
-  project Garden size 2-3 teams 1
-  project Radio size 2 teams 0-1
-  pupil Ann wants Play Robots Garden
-  pupil Bo wants Robots Play Garden Radio
-  pupil Cy wants Robots Radio Garden
-  pupil Di wants Play Garden
-  pupil Eve wants Garden Play Robots Radio
-  pupil Finn wants Radio Robots Garden
-  apart Ann Bo
-  """
-
 test "--wishes uses each pupil's first wishes, and a closed project isn't one" with scenarios {
   with_tool(() => {
-    write_file("six", six)
     expect run_command("six count 'teams all' --wishes 1") == printed([
       "0 divisions",
       "Robots: Ann Cy",
@@ -463,7 +469,6 @@ test "the wishes that --wishes leaves out are still checked" with scenarios {
 
 test "a fix that needs a wish that was left out says so" with scenarios {
   with_tool(() => {
-    write_file("six", six)
     for (question, reason) in [
       ("fix Garden Di Cy", "--wishes left out Cy's wish for that project"),
       ("fix Radio Finn Di", "Di didn't sign up for that project"),
@@ -496,11 +501,8 @@ test "a class that's too complex gets a hint, if there are wishes to leave out" 
   })
 }
 
-const twelve: [u8] = embed "../examples/class.txt"
-
 test "the teacher can overrule the best, and turn it off and on" with scenarios {
   with_tool(() => {
-    write_file("class", twelve)
     script = [
       "count",
       "best",
@@ -512,11 +514,9 @@ test "the teacher can overrule the best, and turn it off and on" with scenarios 
       "best",
       "best",
     ]
-    expect run_command("class", input: script.join("\n")) == printed([
+    expect run_command("example", input: script.join("\n")) == printed([
       "1050 divisions",
-      "78 divisions",
-      "  wish 1: 9 pupils",
-      "  wish 2: 3 pupils",
+      best_of_example,
       "Gus: Ann Bo Cy Di Eve Finn Hal Jo Kit",
       "Lev: Bo Ida",
       "2 divisions",
@@ -526,12 +526,8 @@ test "the teacher can overrule the best, and turn it off and on" with scenarios 
       "Lev: Ida",
       "5 divisions",
       "1050 divisions",
-      "78 divisions",
-      "  wish 1: 9 pupils",
-      "  wish 2: 3 pupils",
-      "78 divisions",
-      "  wish 1: 9 pupils",
-      "  wish 2: 3 pupils",
+      best_of_example,
+      best_of_example,
     ])
   })
 }
@@ -598,7 +594,6 @@ test "three second wishes beat one third, and only a best division has marks" wi
 
 test "a closed project takes no rank, and the best are chosen afresh" with scenarios {
   with_tool(() => {
-    write_file("six", six)
     script = [
       "count", "fix Radio Bo Finn", "best", "show 1", "unfix Finn", "teams", "fix Radio Eve Finn",
       "partners Di",
@@ -632,7 +627,6 @@ test "a closed project takes no rank, and the best are chosen afresh" with scena
 
 test "best goes by the wishes in use" with scenarios {
   with_tool(() => {
-    write_file("six", six)
     run = run_command("six count 'teams all' best 'fix Garden Di Cy' --wishes 2")
     expect run.exit_code == 1 and run.stderr.contains("--wishes")
     expect run.stdout.starts_with("4 divisions\n")
@@ -644,7 +638,6 @@ test "best goes by the wishes in use" with scenarios {
 
 test "with no divisions, best lists no wishes and isn't an error" with scenarios {
   with_tool(() => {
-    write_file("six", six)
     expect run_command("six count best 'partners Ann' 'best off' best draw --wishes 1")
       == CommandResult {
         ..refused(1, "draw: the class has no divisions"),
@@ -690,7 +683,6 @@ const division_500 = """
 
 test "a swap prints its result as show does, and a second one undoes it" with scenarios {
   with_tool(() => {
-    write_file("class", twelve)
     swapped = """
       Division 795 of 1050
         Robots: Bo Finn Jo
@@ -699,14 +691,13 @@ test "a swap prints its result as show does, and a second one undoes it" with sc
         Garden: Gus Hal
         Radio: Cy Ida Lev
       """
-    expect run_command("class 'show 500' 'swap 500 Gus Jo' 'show 795' 'swap 795 Gus Jo'")
+    expect run_command("example 'show 500' 'swap 500 Gus Jo' 'show 795' 'swap 795 Gus Jo'")
       == printed([division_500, swapped, swapped, division_500])
   })
 }
 
 test "a swap may be within one project, and takes the names in either order" with scenarios {
   with_tool(() => {
-    write_file("class", twelve)
     within_garden = """
       Division 370 of 1050
         Robots: Bo Finn Gus
@@ -724,15 +715,14 @@ test "a swap may be within one project, and takes the names in either order" wit
         Radio: Di Ida Lev
       """
     script = "swap 500 Ann Hal\nswap 500 hal ANN\nswap 370 Cy Di\ncount\nshow 500\n"
-    expect run_command("class", input: script)
+    expect run_command("example", input: script)
       == printed([within_garden, within_garden, with_radio, "1050 divisions", division_500])
   })
 }
 
 test "a swap goes by the numbers after a fix, or after best" with scenarios {
   with_tool(() => {
-    write_file("class", twelve)
-    expect run_command("class 'fix Robots Ann Finn Jo' 'swap 6 Cy Gus' count") == printed([
+    expect run_command("example 'fix Robots Ann Finn Jo' 'swap 6 Cy Gus' count") == printed([
       "46 divisions",
       "Division 23 of 46",
       "  Robots: Ann Finn Jo",
@@ -742,10 +732,8 @@ test "a swap goes by the numbers after a fix, or after best" with scenarios {
       "  Radio: Bo Ida Lev",
       "46 divisions",
     ])
-    expect run_command("class best 'swap 1 Ann Di' 'swap 1 Di Cy'") == printed([
-      "78 divisions",
-      "  wish 1: 9 pupils",
-      "  wish 2: 3 pupils",
+    expect run_command("example best 'swap 1 Ann Di' 'swap 1 Di Cy'") == printed([
+      best_of_example,
       "Division 42 of 78",
       "  Robots: Di Finn Gus Jo",
       "  Garden: Ann (2) Hal Kit",
@@ -812,7 +800,6 @@ const then_swap = "and then swap in the division that it names"
 
 test "a swap that's refused gives the reason, whichever name is first" with scenarios {
   with_tool(() => {
-    write_file("class", twelve)
     fixed = "Jo is in a fixed team"
     for (setup, number, names, reason) in [
       ("'show 500'", "500", ("Bo", "Gus"), "they're already in the same team"),
@@ -841,10 +828,10 @@ test "a swap that's refused gives the reason, whichever name is first" with scen
         "Gus is in a fixed team. Ask `unfix Gus 1`, {then_swap}",
       ),
     ] {
-      stdout = run_command("class {setup}").stdout
+      stdout = run_command("example {setup}").stdout
       for (one, other) in [names, (names.1, names.0)] {
         question = "swap {number} {one} {other}"
-        expect run_command("class {setup} '{question}' count")
+        expect run_command("example {setup} '{question}' count")
           == CommandResult { ..refused(1, "{question}: {reason}"), stdout }
       }
     }
@@ -889,20 +876,18 @@ test "a swap can't leave the best divisions, or use a wish that was left out" wi
 
 test "a swap makes no difference to later answers, or to seeded draws" with scenarios {
   with_tool(() => {
-    write_file("class", twelve)
     later = "draw draw count teams 'fix Robots Ann Finn Jo' draw --seed 7"
-    expect run_command("class 'swap 500 Gus Jo' {later}").stdout
-      == run_command("class 'show 795' {later}").stdout
+    expect run_command("example 'swap 500 Gus Jo' {later}").stdout
+      == run_command("example 'show 795' {later}").stdout
   })
 }
 
 test "unfix says what a division's number has become, and a refused swap says to ask it"
     with scenarios {
   with_tool(() => {
-    write_file("class", twelve)
     fix = "fix Robots Ann Finn Jo"
     run = run_command(
-      "class '{fix}' 'show 1' 'unfix Jo 1' 'swap 75 Jo Gus' '{fix}' 'swap 1 Jo Gus'"
+      "example '{fix}' 'show 1' 'unfix Jo 1' 'swap 75 Jo Gus' '{fix}' 'swap 1 Jo Gus'"
     )
     expect run.exit_code == 1 and run.stderr.contains("`unfix Jo 1`")
     expect run.stdout.lines() == [
@@ -924,17 +909,14 @@ test "unfix says what a division's number has become, and a refused swap says to
   })
 }
 
-const best_of_twelve = "78 divisions\n  wish 1: 9 pupils\n  wish 2: 3 pupils"
-
 test "best off does the same, even if the number is unchanged" with scenarios {
   with_tool(() => {
-    write_file("class", twelve)
     script = "best\nshow 37\nbest off 37\nswap 284 Bo Di\nbest off 284\nbest\nswap 37 Bo Di\n"
-    run = run_command("class", input: script)
+    run = run_command("example", input: script)
     expect run.exit_code == 1 and run.stderr.contains("`best off 37`")
     expect run.stdout
       == printed([
-        best_of_twelve,
+        best_of_example,
         "Division 37 of 78",
         "  Robots: Di Finn Gus Jo",
         "  Garden: Ann (2) Eve",
@@ -949,25 +931,24 @@ test "best off does the same, even if the number is unchanged" with scenarios {
         "  Radio: Di Ida Lev",
         "1050 divisions",
         "Division 284 is now Division 284",
-        best_of_twelve,
+        best_of_example,
       ]).stdout
   })
 }
 
 test "while best is on, an unfix may leave the division beaten" with scenarios {
   with_tool(() => {
-    write_file("class", twelve)
     answers = printed([
-      best_of_twelve,
+      best_of_example,
       "13 divisions\n  wish 1: 9 pupils\n  wish 2: 3 pupils",
-      best_of_twelve,
+      best_of_example,
       "Division 3 is now Division 16",
       "2 divisions\n  wish 1: 8 pupils\n  wish 2: 4 pupils",
-      best_of_twelve,
+      best_of_example,
       "Division 1 is no longer among the best",
     ])
     questions = "best 'fix Garden Cy Eve' 'unfix Eve 3' 'fix Garden Ann Di Gus' 'unfix Di 1'"
-    expect run_command("class {questions} 'best off 79'") == CommandResult {
+    expect run_command("example {questions} 'best off 79'") == CommandResult {
       ..refused(1, "best off 79: the divisions are numbered from 1 to 78"),
       stdout: answers.stdout,
     }
@@ -976,7 +957,6 @@ test "while best is on, an unfix may leave the division beaten" with scenarios {
 
 test "a bad number is refused as show refuses it, ahead of any other reason" with scenarios {
   with_tool(() => {
-    write_file("odd", one_project(5, "size 2"))
     for question in ["unfix Ann", "unfix Bo", "unfix Ed", "best off"] {
       for number in ["0", "3", "-1", "one", "18446744073709551617"] {
         expect run_command("four 'fix Robots Bo Di' '{question} {number}'") == CommandResult {
@@ -1073,18 +1053,15 @@ test "a refusal suggests another order just when more than one project is open" 
   })
 }
 
-const needs_quotes = "A question of several words needs quotes"
-
 test "show without its quotes is refused with its form, and a word about quotes" with scenarios {
   with_tool(() => {
-    write_file("class", twelve)
-    expect run_command("class count show 5") == CommandResult {
+    expect run_command("example count show 5") == CommandResult {
       ..refused(1, "show: expected `show NUMBER`. {needs_quotes}"),
       stdout: "1050 divisions\n",
     }
 
-    expect run_command("class", input: "show") == refused(1, "show: expected `show NUMBER`")
-    expect run_command("class", input: "count\nunfix\ncount\n") == CommandResult {
+    expect run_command("example", input: "show") == refused(1, "show: expected `show NUMBER`")
+    expect run_command("example", input: "count\nunfix\ncount\n") == CommandResult {
       ..refused(1, "unfix: expected `unfix PUPIL` or `unfix PUPIL NUMBER`"),
       stdout: "1050 divisions\n",
     }
