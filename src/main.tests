@@ -132,6 +132,60 @@ test "a class that's too complex is refused, with no count" with scenarios {
   })
 }
 
+test "a class that's too complex gets just the hints that could help it" with scenarios {
+  with_tool(() => {
+    for (open, closed) in [(1, 0), (1, 2), (2, 0), (2, 2), (3, 0), (3, 2)] {
+      for wishes in [1, 2] {
+        write_file("class", fifteen_pupils(open, closed, wishes))
+        expect run_command("class count --memory 2100K") == hinted(min(open, wishes), open)
+        expect run_command("class count --memory 2100K --wishes 1") == hinted(1, open)
+
+        // Here the file is too large to read.
+        expect run_command("class count --memory 2050K")
+          == refused(3, "the class is too complex for the --memory limit of 2.0 MiB")
+      }
+    }
+
+    // Only Ann has three wishes, and she has a closed project among them as well.
+    write_file(
+      "class",
+      "project Play size 1 teams 0\nproject Maps size 1\n{two_ways_each(60)}"
+        + "pupil Ann wants Art Play Maps Music",
+    )
+    for (option, wishes) in [("", 3), ("--wishes 9", 3), ("--wishes 2", 2), ("--wishes 1", 1)] {
+      expect run_command("class count --memory 2120K {option}") == hinted(wishes, open_projects: 3)
+    }
+  })
+}
+
+// Returns a class file in which everyone wants the first few projects. The open ones come first.
+fn fifteen_pupils(open: Size, closed: Size, wishes: Size) -> Text {
+  names = List.filled_by(open, id => "P{id}") + List.filled_by(closed, id => "Closed{id}")
+  var file = ""
+  for id, name in names {
+    file.add("project {name} size 3 teams {if id < open { "0-9" } else { "0" }}\n")
+  }
+
+  for id in 0..15 {
+    file.add("pupil s{id} wants {names.first_items(wishes).join(" ")}\n")
+  }
+
+  file
+}
+
+fn hinted(wishes_in_use: Int, open_projects: Int) -> CommandResult {
+  var message = "the class is too complex for the --memory limit of 2.1 MiB"
+  if wishes_in_use > 1 {
+    message.add(". Try --wishes {wishes_in_use - 1}, which uses only each pupil's first wishes")
+  }
+
+  if open_projects > 1 {
+    message.add(". Listing the projects in another order may help, and loses no division")
+  }
+
+  refused(3, message)
+}
+
 test "the program and the class file count toward the memory limit" with scenarios {
   with_tool(() => {
     expect run_command("four count --memory 1M").exit_code == 3
@@ -475,28 +529,6 @@ test "a fix that needs a wish that was left out says so" with scenarios {
       ("fix Play Ann Eve", "the project is closed"),
     ] {
       expect run_command("six '{question}' --wishes 2") == refused(1, "{question}: {reason}")
-    }
-  })
-}
-
-test "a class that's too complex gets a hint, if there are wishes to leave out" with scenarios {
-  with_tool(() => {
-    refusal = "the class is too complex for the --memory limit of 2.1 MiB"
-    hint = "which uses only each pupil's first wishes"
-    reorder = "Listing the projects in another order may help, and loses no division"
-    write_file(
-      "class",
-      "project Play size 1 teams 0\nproject Maps size 1\n{two_ways_each(60)}"
-        + "pupil Ann wants Art Play Maps Music",
-    )
-    for (option, ending) in [
-      ("", ". Try --wishes 2, {hint}"),
-      ("--wishes 9", ". Try --wishes 2, {hint}"),
-      ("--wishes 2", ". Try --wishes 1, {hint}"),
-      ("--wishes 1", ""),
-    ] {
-      expect run_command("class count --memory 2120K {option}")
-        == refused(3, "{refusal}{ending}. {reorder}")
     }
   })
 }
@@ -1023,33 +1055,6 @@ test "a huge least number of teams leaves no divisions" with scenarios {
     write_file("class", "project P size 1 teams 999999999999999\npupil Ann wants P\n")
     expect run_command("class count 'teams all' best")
       == printed(["0 divisions", "P: Ann", "1 team", "0 divisions"])
-  })
-}
-
-test "a refusal suggests another order just when more than one project is open" with scenarios {
-  (open, closed, wishes) = (each(1, 2, 3), each(0, 2), each(1, 2))
-  with_tool(() => {
-    names = List.filled_by(open, id => "P{id}") + List.filled_by(closed, id => "Closed{id}")
-    var file = ""
-    for id, name in names {
-      file.add("project {name} size 3 teams {if id < open { "0-9" } else { "0" }}\n")
-    }
-
-    for id in 0..15 {
-      file.add("pupil s{id} wants {names.first_items(wishes).join(" ")}\n")
-    }
-
-    write_file("class", file)
-    for option in ["", "--wishes 1"] {
-      run = run_command("class count --memory 2100K {option}")
-      expect run.exit_code == 3 and run.stdout == ""
-      expect run.stderr.contains("another order") == (open > 1)
-      expect run.stderr.contains("--wishes") == (min(open, wishes) > 1 and option == "")
-    }
-
-    // Here the file is too large to read.
-    expect run_command("class count --memory 2050K")
-      == refused(3, "the class is too complex for the --memory limit of 2.0 MiB")
   })
 }
 
