@@ -1,8 +1,8 @@
 // These tests run the real main on a simulated machine.
 import server/scenarios { CommandResult, becomes_true, run_command, start_command, write_file }
-import ./helpers { line_endings, one_project, two_ways_each }
+import ./helpers { one_project, two_ways_each }
 
-const four = """
+pub const four = """
   project Robots size 2
   project Garden size 2 teams 0-1
   pupil Ann wants Robots Garden
@@ -28,96 +28,22 @@ const six = """
 
 const example: [u8] = embed "../examples/class.txt"
 
-const best_of_example = "78 divisions\n  wish 1: 9 pupils\n  wish 2: 3 pupils"
+pub const best_of_example = "78 divisions\n  wish 1: 9 pupils\n  wish 2: 3 pupils"
 
-const needs_quotes = "A question of several words needs quotes"
+pub const needs_quotes = "A question of several words needs quotes"
 
 // Runs the scene with these class files on the disk. The one called odd has no divisions.
-fn with_tool(scene: fn()) {
+pub fn with_tool(scene: fn()) {
   odd = one_project(5, "size 2")
   files: [(Str, [u8]); 4] = [("four", four), ("six", six), ("example", example), ("odd", odd)]
   scenarios.run(main, autostart: false, files: files, scene)
 }
 
-fn refused(exit_code: u8, message: Str) -> CommandResult {
+pub fn refused(exit_code: u8, message: Str) -> CommandResult {
   CommandResult { exit_code, stderr: "teams: {message}\n" }
 }
 
-fn printed(lines: [Str]) -> CommandResult { CommandResult { stdout: lines.join("\n") + "\n" } }
-
-test "questions come from the command line, or else from standard input" with scenarios {
-  with_tool(() => {
-    expect run_command("four count", input: "help") == printed(["3 divisions"])
-    expect run_command("four", input: "count\n\n# Again\ncount")
-      == printed(["3 divisions", "3 divisions"])
-  })
-}
-
-const questions_help = """
-  count                    how many divisions remain
-  partners [PUPIL...]      who can still work with each pupil, or with these
-  teams                    the teams that are in a remaining division
-  teams all                every allowed team, even one that's in no division
-  show NUMBER              the division with this number, from 1 up to the count
-  draw                     one of the remaining divisions, each as likely as any other
-  swap NUMBER PUPIL PUPIL  the division with this number, as it would be if these two changed places
-  fix PROJECT PUPIL...     keep only the divisions that have this team, and number them afresh
-  unfix PUPIL              release the fixed team that this pupil is in
-  unfix PUPIL NUMBER       the same, and say the new number of the division that had this one
-  best                     keep only the divisions that meet the pupils' wishes best
-  best off                 go back to all the divisions that have the fixed teams
-  best off NUMBER          the same, and say the new number of the division that had this one
-  help                     this list
-
-  On the command line, a question of several words needs quotes, as in 'show 5'.
-  To use only each pupil's first N wishes, start the program with --wishes N.
-  """
-
-test "help lists every question, and --help has some of them and the options" with scenarios {
-  with_tool(() => {
-    expect run_command("four help") == printed([questions_help])
-    usage = run_command("--help").stdout
-    expect usage.contains("such as best, 'swap 1 Ann Bo' or help") and usage.contains("--wishes N")
-  })
-}
-
-test "a comment doesn't hide the pair or the question on the next line" with scenarios {
-  with_tool(() => {
-    write_file("pasted", four.replace("apart", "# They argue.\u{2028}apart"))
-    expect run_command("pasted 'partners Ann'") == printed(["Ann: Cy Di"])
-    expect run_command("four '# They asked.\nfix Garden Ann Cy' count")
-      == printed(["1 division", "1 division"])
-  })
-}
-
-test "each line is a question, whatever comment and line ending it has" with scenarios {
-  with_tool(() => {
-    answers = printed(["3 divisions", "1 division", "3 divisions"])
-    for comment in ["", " # unfix Bo"] {
-      for ending in line_endings {
-        script = ["count", "fix Garden Ann Cy", "unfix Cy", ""].join(comment + ending)
-        expect run_command("four", input: script) == answers
-        expect run_command("four '{script}'") == answers
-      }
-    }
-  })
-}
-
-test "a script stops at a question that's refused" with scenarios {
-  with_tool(() => {
-    reason = "cuont: that isn't a question, and help lists those that are"
-    expect run_command("four cuont count") == refused(1, "{reason}. {needs_quotes}")
-    expect run_command("four", input: "cuont\ncount\n") == refused(1, reason)
-  })
-}
-
-test "someone at a terminal can go on after a question that's refused" with scenarios {
-  with_tool(() => {
-    process = start_command("four", has_terminal: true)
-    process.type_text("cuont\ncount\n")
-    expect becomes_true(1s, () => process.terminal_output().contains("3 divisions"))
-  })
-}
+pub fn printed(lines: [Str]) -> CommandResult { CommandResult { stdout: lines.join("\n") + "\n" } }
 
 test "a class that's too complex is refused, with no count" with scenarios {
   with_tool(() => {
@@ -206,15 +132,6 @@ test "a question may name a whole school, but a far longer line ends the run" wi
     expect run_command("school", input: "fix Art {names.join(" ")}") == printed(["1 division"])
     expect run_command("four", input: "x".repeat(20_000))
       == refused(2, "\"standard input\": line 1 is too long")
-  })
-}
-
-test "a refusal quotes just the start of a long question or name" with scenarios {
-  with_tool(() => {
-    expect run_command("four", input: "unfix {"x".repeat(5000)}") == refused(
-      1,
-      "unfix {"x".repeat(194)}...: no pupil called {"x".repeat(200)}... has been listed",
-    )
   })
 }
 
@@ -1055,42 +972,5 @@ test "a huge least number of teams leaves no divisions" with scenarios {
     write_file("class", "project P size 1 teams 999999999999999\npupil Ann wants P\n")
     expect run_command("class count 'teams all' best")
       == printed(["0 divisions", "P: Ann", "1 team", "0 divisions"])
-  })
-}
-
-test "show without its quotes is refused with its form, and a word about quotes" with scenarios {
-  with_tool(() => {
-    expect run_command("example count show 5") == CommandResult {
-      ..refused(1, "show: expected `show NUMBER`. {needs_quotes}"),
-      stdout: "1050 divisions\n",
-    }
-
-    expect run_command("example", input: "show") == refused(1, "show: expected `show NUMBER`")
-    expect run_command("example", input: "count\nunfix\ncount\n") == CommandResult {
-      ..refused(1, "unfix: expected `unfix PUPIL` or `unfix PUPIL NUMBER`"),
-      stdout: "1050 divisions\n",
-    }
-  })
-}
-
-test "any question of several words that isn't quoted gets the hint" with scenarios {
-  question = each(
-    "partners Ann",
-    "teams all",
-    "show 1",
-    "swap 1 Ann Di",
-    "fix Robots Ann Cy",
-    "unfix Ann",
-    "unfix Ann 1",
-    "best off",
-    "best off 1",
-  )
-
-  with_tool(() => {
-    // Each word is then a question, as it is on a line of its own.
-    piped = run_command("four", input: question.replace(" ", "\n"))
-    expect piped.exit_code == 1 and not piped.stderr.contains("quotes")
-    expect run_command("four {question}")
-      == CommandResult { ..piped, stderr: "{piped.stderr.trim()}. {needs_quotes}\n" }
   })
 }
