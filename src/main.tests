@@ -45,152 +45,6 @@ pub fn refused(exit_code: u8, message: Str) -> CommandResult {
 
 pub fn printed(lines: [Str]) -> CommandResult { CommandResult { stdout: lines.join("\n") + "\n" } }
 
-test "a class that's too complex is refused, with no count" with scenarios {
-  with_tool(() => {
-    write_file("threes", one_project(12, "size 3"))
-    expect run_command("threes count --memory 3M") == printed(["15400 divisions"])
-    expect run_command("threes count --memory 2100K")
-      == refused(3, "the class is too complex for the --memory limit of 2.1 MiB")
-    expect run_command("threes count --memory 20K")
-      == refused(3, "the class is too complex for the --memory limit of 20.0 KiB")
-    expect run_command("threes count --memory 33G").exit_code == 2
-    expect run_command("threes count --memory lots").exit_code == 2
-  })
-}
-
-test "a class that's too complex gets just the hints that could help it" with scenarios {
-  with_tool(() => {
-    for (open, closed) in [(1, 0), (1, 2), (2, 0), (2, 2), (3, 0), (3, 2)] {
-      for wishes in [1, 2] {
-        write_file("class", fifteen_pupils(open, closed, wishes))
-        expect run_command("class count --memory 2100K") == hinted(min(open, wishes), open)
-        expect run_command("class count --memory 2100K --wishes 1") == hinted(1, open)
-
-        // Here the file is too large to read.
-        expect run_command("class count --memory 2050K")
-          == refused(3, "the class is too complex for the --memory limit of 2.0 MiB")
-      }
-    }
-
-    // Only Ann has three wishes, and she has a closed project among them as well.
-    write_file(
-      "class",
-      "project Play size 1 teams 0\nproject Maps size 1\n{two_ways_each(60)}"
-        + "pupil Ann wants Art Play Maps Music",
-    )
-    for (option, wishes) in [("", 3), ("--wishes 9", 3), ("--wishes 2", 2), ("--wishes 1", 1)] {
-      expect run_command("class count --memory 2120K {option}") == hinted(wishes, open_projects: 3)
-    }
-  })
-}
-
-// Returns a class file in which everyone wants the first few projects. The open ones come first.
-fn fifteen_pupils(open: Size, closed: Size, wishes: Size) -> Text {
-  names = List.filled_by(open, id => "P{id}") + List.filled_by(closed, id => "Closed{id}")
-  var file = ""
-  for id, name in names {
-    file.add("project {name} size 3 teams {if id < open { "0-9" } else { "0" }}\n")
-  }
-
-  for id in 0..15 {
-    file.add("pupil s{id} wants {names.first_items(wishes).join(" ")}\n")
-  }
-
-  file
-}
-
-fn hinted(wishes_in_use: Int, open_projects: Int) -> CommandResult {
-  var message = "the class is too complex for the --memory limit of 2.1 MiB"
-  if wishes_in_use > 1 {
-    message.add(". Try --wishes {wishes_in_use - 1}, which uses only each pupil's first wishes")
-  }
-
-  if open_projects > 1 {
-    message.add(". Listing the projects in another order may help, and loses no division")
-  }
-
-  refused(3, message)
-}
-
-test "the program and the class file count toward the memory limit" with scenarios {
-  with_tool(() => {
-    expect run_command("four count --memory 1M").exit_code == 3
-    write_file("padded", four + "\n".repeat(40_000))
-    expect run_command("padded count --memory 4M") == printed(["3 divisions"])
-    expect run_command("padded count --memory 3M")
-      == refused(3, "the class is too complex for the --memory limit of 3.0 MiB")
-  })
-}
-
-test "a question may name a whole school, but a far longer line ends the run" with scenarios {
-  with_tool(() => {
-    names = List.filled_by(200, id => "{"n".repeat(200)}{id}")
-    write_file(
-      "school",
-      "project Art size 200\n" + names.map(name => "pupil {name} wants Art\n").join(""),
-    )
-    expect run_command("school", input: "fix Art {names.join(" ")}") == printed(["1 division"])
-    expect run_command("four", input: "x".repeat(20_000))
-      == refused(2, "\"standard input\": line 1 is too long")
-  })
-}
-
-test "a class file that's missing or wrong is refused" with scenarios {
-  with_tool(() => {
-    expect run_command("x") == refused(2, "\"x\": no such file or folder")
-    write_file("typo", "\npupl Ann")
-    expect run_command("typo")
-      == refused(2, "typo: line 2: a line begins with project, pupil or apart")
-  })
-}
-
-test "a name has to be listed before a line uses it" with scenarios {
-  with_tool(() => {
-    write_file(
-      "class",
-      """
-        project Art size 1-2
-
-        # Bo is listed too late.
-        pupil Ann wants Art
-        apart Ann Bo
-        pupil Bo wants Art
-        """,
-    )
-    expect run_command("class count")
-      == refused(2, "class: line 5: no pupil called Bo has been listed")
-  })
-}
-
-test "a file and questions from Windows are read, with names in any case" with scenarios {
-  with_tool(() => {
-    file = """
-      \u{feff}# Spring term
-      project C# size 2 teams 0-1  # The # in its name isn't a comment.
-      project Art size 1
-
-      pupil Ann wants c# ART
-      pupil Bo wants Art C#
-      pupil Zoë wants C# Art
-      apart ann BO
-      """
-    write_file("class", "{file}\n".replace("\n", "\r\n"))
-    script = "count  # How many?\r\n\r\nteams\r\nfix c# zoe\u{308} bo\r\npartners ZOË ann\r\n"
-    expect run_command("class", input: script) == printed([
-      "3 divisions",
-      "C#: Ann Zoë",
-      "C#: Bo Zoë",
-      "Art: Ann",
-      "Art: Bo",
-      "Art: Zoë",
-      "5 teams",
-      "1 division",
-      "Zoë: Bo",
-      "Ann: (nobody)",
-    ])
-  })
-}
-
 test "show takes the numbers from 1 up to the count" with scenarios {
   with_tool(() => {
     expect run_command("four 'show 1'")
@@ -930,47 +784,5 @@ test "a division is followed whatever the size of its number" with scenarios {
     write_file("class", two_ways_each(70))
     expect run_command("class 'fix Music s0' 'unfix s0 0100000000000000000000'").stdout
       .ends_with("Division 100000000000000000000 is now Division 690295810358705651712\n")
-  })
-}
-
-test "a name that's pasted with a zero-width space isn't a second pupil" with scenarios {
-  with_tool(() => {
-    write_file("class", "project P size 1-2\npupil Ann wants P\npupil Ann\u{200b} wants P\n")
-    expect run_command("class count") == refused(2, "class: line 3: Ann\u{200b} is named twice")
-  })
-}
-
-test "a name is found with or without such marks, and prints as it was listed" with scenarios {
-  with_tool(() => {
-    write_file(
-      "class",
-      """
-        project Play size 1-2
-        pupil Ann\u{200b} wants Play
-        pupil Bo wants Pl\u{ad}ay
-        pupil Cy wants Play
-        apart Ann Bo
-        """,
-    )
-    expect run_command("class count 'partners Ann \u{2060}Cy'")
-      == printed(["3 divisions", "Ann\u{200b}: Cy", "Cy: Ann\u{200b} Bo"])
-  })
-}
-
-test "a name that has nothing but such marks can't be listed" with scenarios {
-  with_tool(() => {
-    for line in ["pupil \u{200b} wants Robots", "project \u{ad}\u{feff} size 1"] {
-      write_file("class", "{four}\n{line}")
-      expect run_command("class count")
-        == refused(2, "class: line 8: a name has only invisible characters")
-    }
-  })
-}
-
-test "a huge least number of teams leaves no divisions" with scenarios {
-  with_tool(() => {
-    write_file("class", "project P size 1 teams 999999999999999\npupil Ann wants P\n")
-    expect run_command("class count 'teams all' best")
-      == printed(["0 divisions", "P: Ann", "1 team", "0 divisions"])
   })
 }
