@@ -3,18 +3,16 @@ import random
 import sha256
 import ./budget { TooComplex, max_limit }
 import ./class_file
-import ./helpers { ample_budget, as_model, two_ways_each }
-import ./model { ModelClass, ModelDivision, ModelProject, ModelTeam, crowded_class, random_class }
-
-fn divisions_of(file: Str) -> Divisions { Divisions.new(class_file.parse(file), max_limit) }
+import ./helpers {
+  ample_budget, as_index, as_model, divisions_of, from_model, numbered, two_ways_each,
+}
+import ./model {
+  ModelClass, ModelDivision, ModelProject, ModelTeam, random_class, random_or_crowded_class,
+  with_teams,
+}
 
 // Returns the division at each index, sorted.
-fn Divisions.list(self) -> List<ModelDivision> { @numbered().sorted() }
-
-fn Divisions.numbered(self) -> List<ModelDivision> {
-  count = @count().to_u64() else panic("these classes are small")
-  List.filled_by(Int(count), index => @at(Nat.from_u64(u64(index))).map(as_model))
-}
+fn Divisions.list(self) -> List<ModelDivision> { numbered(self).sorted() }
 
 test "under any memory limit, a class is refused or counted in full" {
   class = random_class(each(0..20))
@@ -56,7 +54,7 @@ test "each of the model's divisions has exactly one index" {
 test "each division keeps the number that it had in earlier versions" {
   var listed = ""
   for seed in 0..300 {
-    listed.add("{divisions_of(random_class(seed).file()).numbered()}\n")
+    listed.add("{numbered(divisions_of(random_class(seed).file()))}\n")
   }
 
   expect codec.hex(sha256.sha256(listed))
@@ -106,10 +104,6 @@ test "only a whole division has an index, with its teams in any order" {
   expect divisions.index_of(teams + [Team { project: 0, members: [2] }]) is none
 }
 
-fn from_model(team: ModelTeam) -> Team {
-  Team { project: u32(team.0), members: team.1.reversed().map(member => u32(member)) }
-}
-
 fn Divisions.teams(self, only_possible: Bool) -> List<ModelTeam> {
   var teams = List<ModelTeam>()
   @each_team(only_possible, team => teams.push(as_model(team)))
@@ -123,9 +117,11 @@ test "after any fixing and unfixing, the divisions with every fixed team remain"
 
 test "while best is on, the best of those remain, and it makes no difference to a fix" {
   seed = each(0..200)
-  class = if seed % 4 == 0 { crowded_class(seed) } else { random_class(seed) }
-  expect_model_answers(class, seed, may_ask_best: true)
+  expect_model_answers(random_or_crowded_class(seed), seed, may_ask_best: true)
 }
+
+// A fix may name the pupils in any order.
+fn backwards(team: ModelTeam) -> Team { from_model((team.0, team.1.reversed())) }
 
 fn expect_model_answers(class: ModelClass, seed: Int, may_ask_best: Bool) {
   (allowed, all) = (class.teams(), class.divisions())
@@ -139,12 +135,11 @@ fn expect_model_answers(class: ModelClass, seed: Int, may_ask_best: Bool) {
 
     team = rng.choice(allowed) else return
     if rng.chance(0.75) {
-      if all.any(division => (fixed + [team]).all(wanted => division.has(wanted)))
-          and not fixed.has(team) {
-        divisions.fix(from_model(team))
+      if with_teams(all, fixed + [team]).size > 0 and not fixed.has(team) {
+        divisions.fix(backwards(team))
         fixed.push(team)
       } else {
-        expect divisions.fix(from_model(team)) fails :leaves_none | :already_fixed(_)
+        expect divisions.fix(backwards(team)) fails :leaves_none | :already_fixed(_)
       }
     } else if fixed.find_where(other => other.1.has(team.1[0])) is some(position) {
       divisions.unfix(u32(team.1[0]))
@@ -153,7 +148,7 @@ fn expect_model_answers(class: ModelClass, seed: Int, may_ask_best: Bool) {
       expect divisions.unfix(u32(team.1[0])) fails :not_fixed(_)
     }
 
-    eligible = all.filter(division => fixed.all(wanted => division.has(wanted)))
+    eligible = with_teams(all, fixed)
     remaining = if is_best_on { class.best(eligible) } else { eligible }
     expect divisions.list() == remaining and divisions.is_best_on == is_best_on
     grants = divisions.best_grants
@@ -164,14 +159,13 @@ fn expect_model_answers(class: ModelClass, seed: Int, may_ask_best: Bool) {
 
     // A run that goes straight here numbers them alike, in the order that they have with best off.
     var direct = divisions_of(class.file())
-    for wanted in fixed.reversed() { direct.fix(from_model(wanted)) }
-    expect divisions.numbered() == direct.numbered().filter(division => remaining.has(division))
+    for wanted in fixed.reversed() { direct.fix(backwards(wanted)) }
+    in_order = numbered(divisions)
+    expect in_order == numbered(direct).filter(division => remaining.has(division))
 
     // Each remaining division is found at its index, and no other is found.
-    numbered = divisions.numbered()
     for division in all {
-      teams = division.map(((project, members)) => from_model((project, members.reversed())))
-      expect divisions.index_of(teams) == numbered.find(division).map(at => Nat.from_u64(u64(at)))
+      expect divisions.index_of(division.map(from_model)) == in_order.find(division).map(as_index)
     }
 
     possible = allowed.filter(candidate => remaining.any(division => division.has(candidate)))
@@ -259,7 +253,7 @@ test "closing a project is the same as striking it from the file, and needs no m
 
 // Returns each division as its teams, with the projects' names in place of their ids.
 fn Divisions.named(self) -> List<List<(Text, List<Int>)>> {
-  @numbered().map(division => {
+  numbered(self).map(division => {
     division.map(((project, members)) => (@class.projects[project].name, members)).sorted()
   })
 }

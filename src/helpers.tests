@@ -1,9 +1,11 @@
+import big { Nat }
 import random { Rng }
 import ./budget { Budget, max_limit }
 import ./class_file
 import ./diagram { Diagram, Node, complete, dead_end }
+import ./divisions { Divisions }
 import ./filter { Filter }
-import ./model { ModelTeam }
+import ./model { ModelDivision, ModelTeam }
 import ./plan { Plan }
 import ./rules { Team }
 import ./team_list { TeamId }
@@ -47,6 +49,12 @@ pub fn as_model(team: Team) -> ModelTeam {
   (Int(team.project), team.members.map(member => Int(member)))
 }
 
+pub fn from_model(team: ModelTeam) -> Team {
+  Team { project: u32(team.0), members: team.1.map(member => u32(member)) }
+}
+
+pub fn as_index(position: Int) -> Nat { Nat.from_u64(u64(position)) }
+
 pub fn plan_for(file: Str) -> Plan {
   var budget = ample_budget()
   Plan.new(class_file.parse(file), edit budget)
@@ -55,6 +63,14 @@ pub fn plan_for(file: Str) -> Plan {
 pub fn diagram_for(file: Str) -> Diagram {
   var budget = ample_budget()
   Diagram.new(class_file.parse(file), edit budget)
+}
+
+pub fn divisions_of(file: Str) -> Divisions { Divisions.new(class_file.parse(file), max_limit) }
+
+// Returns the remaining divisions, in the order of their numbers.
+pub fn numbered(divisions: Divisions) -> List<ModelDivision> {
+  count = divisions.count().to_u64() else panic("these classes are small")
+  List.filled_by(Int(count), position => divisions.at(as_index(position)).map(as_model))
 }
 
 // Returns the teams on each open path from a node, in the order of their numbers.

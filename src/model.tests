@@ -65,6 +65,11 @@ pub fn crowded_class(seed: Int) -> ModelClass {
   class
 }
 
+// One class in four is crowded.
+pub fn random_or_crowded_class(seed: Int) -> ModelClass {
+  if seed % 4 == 0 { crowded_class(seed) } else { random_class(seed) }
+}
+
 // Projects are called P0, P1 and so on, and pupils s0, s1 and so on.
 pub fn ModelClass.file(self) -> Text {
   var text = ""
@@ -116,6 +121,11 @@ pub fn ModelClass.divisions(self) -> List<ModelDivision> {
   var found = List<ModelDivision>(), teams = List<ModelTeam>()
   @seat(0, edit teams, edit found)
   found.sorted()
+}
+
+// Returns those of the divisions that have every one of the teams.
+pub fn with_teams(divisions: [ModelDivision], teams: [ModelTeam]) -> List<ModelDivision> {
+  divisions.filter(division => teams.all(team => division.has(team)))
 }
 
 // Returns those of the divisions that none of them beats.

@@ -1,13 +1,11 @@
 // These tests ask as a teacher would, and go only by what's printed.
 import random { Rng }
-import ./budget { max_limit }
-import ./class_file
-import ./helpers { two_ways_each, with_marks }
-import ./model { ModelClass, ModelDivision, ModelTeam, crowded_class, random_class, with_swap }
-
-fn session_for(file: Str) -> Session {
-  Session.new(Divisions.new(class_file.parse(file), max_limit), Dice.new(1))
+import ./helpers { divisions_of, two_ways_each, with_marks }
+import ./model {
+  ModelClass, ModelDivision, ModelTeam, random_or_crowded_class, with_swap, with_teams,
 }
+
+fn session_for(file: Str) -> Session { Session.new(divisions_of(file), Dice.new(1)) }
 
 type Screen { lines: List<Text> = [] }
 
@@ -52,14 +50,10 @@ fn random_scene(class: ModelClass, all: [ModelDivision], edit rng: Rng) -> Scene
   Scene { session, fixed, is_best_on, number }
 }
 
-fn some_class(seed: Int) -> ModelClass {
-  if seed % 4 == 0 { crowded_class(seed) } else { random_class(seed) }
-}
-
 test "following the advice on a refused swap leads to that swap of the same division" {
   var times_advised = List.filled(4, 0)
   for seed in 0..300 {
-    class = some_class(seed)
+    class = random_or_crowded_class(seed)
     all = class.divisions()
     var rng = random.new(seed)
     scene = random_scene(class, all, edit rng) else continue
@@ -101,7 +95,7 @@ test "following the advice on a refused swap leads to that swap of the same divi
 test "with a number, unfix and best off answer as without, and then say where that division is" {
   var moved = 0, beaten = 0
   for seed in 0..300 {
-    class = some_class(seed)
+    class = random_or_crowded_class(seed)
     all = class.divisions()
     var rng = random.new(seed)
     scene = random_scene(class, all, edit rng) else continue
@@ -132,10 +126,6 @@ test "with a number, unfix and best off answer as without, and then say where th
   }
 
   expect moved >= 50 and beaten >= 20
-}
-
-fn with_teams(all: [ModelDivision], teams: [ModelTeam]) -> List<ModelDivision> {
-  all.filter(division => teams.all(team => division.has(team)))
 }
 
 test "invisible marks in a question's names make no difference to its answer" {

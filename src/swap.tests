@@ -1,33 +1,28 @@
 import random
-import ./budget { max_limit }
-import ./class_file
-import ./helpers { as_model, two_ways_each }
-import ./model { ModelClass, ModelDivision, ModelTeam, crowded_class, random_class, with_swap }
-
-fn index(position: Int) -> Nat { Nat.from_u64(u64(position)) }
+import ./helpers { as_index, divisions_of, from_model, numbered, two_ways_each }
+import ./model { ModelDivision, ModelTeam, random_or_crowded_class, with_swap }
 
 test "a swap gives the model's result if that remains, and else says why it doesn't" {
   var outcomes = Map<Text, Int>()
   for seed in 0..200 {
-    class = if seed % 4 == 0 { crowded_class(seed) } else { random_class(seed) }
+    class = random_or_crowded_class(seed)
     all = class.divisions()
-    var divisions = Divisions.new(class_file.parse(class.file()), max_limit)
+    var divisions = divisions_of(class.file())
     var fixed = List<ModelTeam>(), rng = random.new(seed)
     for team in rng.choice(all) else continue {
       if not rng.chance(0.25) { continue }
-      divisions.fix(Team { project: u32(team.0), members: team.1.map(member => u32(member)) })
+      divisions.fix(from_model(team))
       fixed.push(team)
     }
 
     for is_best_on in [false, true] {
       divisions.set_best(is_best_on)
-      count = divisions.count().to_u64() else panic("these classes are small")
-      numbered = List.filled_by(Int(count), at => divisions.at(index(at)).map(as_model))
-      for start in rng.sample(List.filled_by(numbered.size, at => at), min(numbered.size, 5)) {
+      in_order = numbered(divisions)
+      for start in rng.sample(List.filled_by(in_order.size, at => at), min(in_order.size, 5)) {
         for one in 0..class.wishes.size {
           for other in 0..class.wishes.size {
             if one == other { continue }
-            expected = model_outcome(all, fixed, numbered, start, one, other)
+            expected = model_outcome(all, fixed, in_order, start, one, other)
             expect outcome(divisions, start, u32(one), u32(other)) == expected
             outcomes.increment(expected.trim_chars(digits))
           }
@@ -43,7 +38,7 @@ test "a swap gives the model's result if that remains, and else says why it does
 const digits = ascii_set("0123456789")
 
 fn outcome(divisions: Divisions, start: Int, one: PupilId, other: PupilId) -> Text {
-  found = swapped_index(divisions, index(start), one, other) catch e {
+  found = swapped_index(divisions, as_index(start), one, other) catch e {
     return match e {
       :same_team => "same team"
       :not_allowed(_, _) => "not allowed"
@@ -52,21 +47,21 @@ fn outcome(divisions: Divisions, start: Int, one: PupilId, other: PupilId) -> Te
     }
   }
 
-  expect swapped_index(divisions, found, one, other) == index(start)
-  if found == index(start) { "unchanged" } else { "index {found}" }
+  expect swapped_index(divisions, found, one, other) == as_index(start)
+  if found == as_index(start) { "unchanged" } else { "index {found}" }
 }
 
 fn model_outcome(
   all: [ModelDivision],
   fixed: [ModelTeam],
-  numbered: [ModelDivision],
+  in_order: [ModelDivision],
   start: Int,
   one: Int,
   other: Int,
 ) -> Text {
-  if numbered[start].any(team => team.1.has(one) and team.1.has(other)) { return "same team" }
-  swapped = with_swap(numbered[start], one, other)
-  if numbered.find(swapped) is some(found) {
+  if in_order[start].any(team => team.1.has(one) and team.1.has(other)) { return "same team" }
+  swapped = with_swap(in_order[start], one, other)
+  if in_order.find(swapped) is some(found) {
     return if found == start { "unchanged" } else { "index {found}" }
   }
 
@@ -78,7 +73,7 @@ fn model_outcome(
 
 test "a swap is exact beyond 64 bits" {
   // A pupil's project is one bit of the index, and the first pupil's is the highest.
-  divisions = Divisions.new(class_file.parse(two_ways_each(130)), max_limit)
+  divisions = divisions_of(two_ways_each(130))
   (first, other) = (Nat.from_u64(1).shl(129), each(1, 65, 66, 129))
   expect swapped_index(divisions, first, 0, u32(other)) == Nat.from_u64(1).shl(129 - other)
 }
