@@ -8,7 +8,7 @@ import sys
 import tempfile
 
 sys.path.append(os.path.join(os.path.dirname(os.path.abspath(__file__)), "..", "test"))
-from peak import MIB, fits, write
+from peak import MIB, fits, lowest_limit, write
 from tool import class_file
 
 # Some of these classes have no division to draw.
@@ -54,7 +54,6 @@ with tempfile.TemporaryDirectory() as folder:
             write(name, shape(rng))
 
             # A class that fits has the least to spare at the lowest limit that it fits in.
-            low, high = 0, rng.randint(192, 1024) * MIB
-            for _ in range(6 if fits(name, high, QUESTIONS) else 0):
-                middle = (low + high) // 2
-                low, high = (low, middle) if fits(name, middle, QUESTIONS) else (middle, high)
+            high = rng.randint(192, 1024) * MIB
+            if fits(name, high, QUESTIONS):
+                lowest_limit(name, 0, high, QUESTIONS, gap=high // 64)

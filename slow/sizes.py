@@ -8,7 +8,7 @@ import time
 
 sys.path.append(os.path.join(os.path.dirname(os.path.abspath(__file__)), "..", "test"))
 from classes import EVEN_WISHES, THIRTY, random_class
-from peak import MIB, fits, peak_of, run_within, write
+from peak import MIB, lowest_limit, peak_of, run_within, write
 from tool import class_file
 
 CLASSES = {
@@ -24,22 +24,12 @@ CLASSES = {
 }
 SUPERSCRIPTS = str.maketrans("0123456789", "⁰¹²³⁴⁵⁶⁷⁸⁹")
 
-
-def least_limit(name):
-    """Returns the lowest limit that the class fits in, in MiB, rounded up by at most 1%."""
-    low, high = 0, 8192
-    while high - low > max(high // 100, 1):
-        middle = (low + high + 1) // 2
-        low, high = (low, middle) if fits(name, middle * MIB, ["count"]) else (middle, high)
-    return high
-
-
 with tempfile.TemporaryDirectory() as folder:
     os.chdir(folder)
     print("| Class | Divisions | Time | Peak memory | Needs `--memory` |\n|-|-:|-:|-:|-:|")
     for title, text in CLASSES.items():
         write("class", text)
-        limit = least_limit("class")
+        limit = lowest_limit("class", 0, 8192 * MIB, ["count"], gap=MIB, percent=1) // MIB
         start = time.monotonic()
         run = run_within("class", limit * MIB, ["count"])
         seconds = time.monotonic() - start

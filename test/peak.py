@@ -43,6 +43,15 @@ def fits(name, limit, questions=QUESTIONS):
     return run.returncode == 0
 
 
+def lowest_limit(name, low, high, questions, gap, percent=0):
+    """Closes in on the lowest limit that the class fits in, which is above `low` and at most `high`.
+    The result may be too high by `gap` bytes or by that percentage, whichever is more."""
+    while high - low > max(gap, high * percent // 100):
+        middle = (low + high) // 2
+        low, high = (low, middle) if fits(name, middle, questions) else (middle, high)
+    return high
+
+
 def measure(name, text, most, should_fit, questions=QUESTIONS):
     """Doubles the limit until the class fits, and then closes in on the lowest that it fits in."""
     write(name, text)
@@ -50,8 +59,5 @@ def measure(name, text, most, should_fit, questions=QUESTIONS):
     while high <= most and not fits(name, high, questions):
         high *= 2
     check(high <= most, should_fit, name)
-
-    low = high // 2
-    for _ in range(4 if should_fit else 0):
-        middle = (low + high) // 2
-        low, high = (low, middle) if fits(name, middle, questions) else (middle, high)
+    if should_fit:
+        lowest_limit(name, high // 2, high, questions, gap=high // 32)
