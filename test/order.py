@@ -1,9 +1,6 @@
 #!/usr/bin/env python3
 """Runs the built program on a class that only fits with its projects in another order."""
-import os
-import subprocess
-
-from tool import ask, check
+from tool import ask, check, run_on
 
 WISHES = "HEC GD AGD AHG HF AGC GBH FDB FH FEC DBF CH FE EA "
 WISHES += "DFC HF GE EG EC ADC GCF DEA DHG CD CE BAC HGD AE"
@@ -15,12 +12,8 @@ def with_order(projects):
     return "\n".join(lines) + "\n"
 
 
-with open("class", "w") as file:
-    file.write(with_order("ABCDEFGH"))
-
 for option in [["--memory", "128M"], []]:
-    command = [os.environ["PROGRAM"], "class", "count", *option]
-    run = subprocess.run(command, capture_output=True, text=True)
+    run = run_on(with_order("ABCDEFGH"), "count", *option)
     check((run.returncode, run.stdout, "another order" in run.stderr), (3, "", True), run.stderr)
 
 check(ask(with_order("HGFEDCBA"), "count", "--memory", "284M"), (0, ["132131192073 divisions"]))

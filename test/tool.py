@@ -12,13 +12,18 @@ def class_file(projects, wishes, apart=()):
     return "\n".join(lines) + "\n"
 
 
-def ask(text, *arguments, seconds=None):
-    """Returns the exit code and the lines that were printed."""
+def run_on(text, *arguments, seconds=None):
+    """Runs the program on a class file with this text, and returns the finished process."""
     with open("class", "w") as file:
         file.write(text)
 
     command = [os.environ["PROGRAM"], "class", *arguments]
-    run = subprocess.run(command, capture_output=True, text=True, timeout=seconds)
+    return subprocess.run(command, capture_output=True, text=True, timeout=seconds)
+
+
+def ask(text, *arguments, seconds=None):
+    """Returns the exit code and the lines on standard output."""
+    run = run_on(text, *arguments, seconds=seconds)
     return run.returncode, run.stdout.splitlines()
 
 
