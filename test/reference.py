@@ -17,9 +17,10 @@ Class = namedtuple("Class", "projects wishes apart")
 # How many divisions remain, the teams that are in any of them, and what each division costs.
 Remaining = namedtuple("Remaining", "count teams cost")
 
-BASE = 1000  # This is more than any class has pupils.
+# The questions that fix some teams and may turn best on, those teams, and what then remains.
+Scene = namedtuple("Scene", "setup fixed remaining")
 
-swaps = Counter()  # How many were answered, and how many refused.
+BASE = 1000  # This is more than any class has pupils.
 
 
 def allowed_teams(group):
@@ -37,6 +38,12 @@ def allowed_teams(group):
 def wish_number(group, pupil, project):
     ranked = [p for p in group.wishes[pupil] if group.projects[p].team_counts != range(1)]
     return ranked.index(project) + 1
+
+
+def team_cost(group, team):
+    """A cost has a digit for each wish number, which says how many pupils get it."""
+    project, members = team
+    return sum(BASE ** wish_number(group, s, project) for s in members)
 
 
 def solve(group, fixed):
@@ -79,12 +86,8 @@ def solve(group, fixed):
     if start is None:
         return [Remaining(0, set(), 0)] * 2
 
-    # A cost has a digit for each wish number, which says how many pupils get it. So the best
-    # divisions are the cheapest. With best off, they all cost 0.
-    costs = {
-        (p, members): sum(BASE ** wish_number(group, s, p) for s in members)
-        for p, members in allowed_teams(group)
-    }
+    # The best divisions are the cheapest. With best off, they all cost 0.
+    costs = {team: team_cost(group, team) for team in allowed_teams(group)}
     return [cheapest(ways, start, fixed, table) for table in [dict.fromkeys(costs, 0), costs]]
 
 
@@ -141,114 +144,146 @@ def plural(number, noun):
     return f"{number} {noun}{'' if number == 1 else 's'}"
 
 
-def compare(group, rng):
-    """Asks everything with best on and off, fixes a team and asks again, a few times. Returns the
-    class's count."""
-    # The file has the pupils in another order, so that the program has to find a good one itself.
-    pupils = range(len(group.wishes))
-    listed = rng.sample(pupils, len(pupils))
-    text = class_file(
-        map(limits, group.projects),
-        [group.wishes[s] for s in listed],
-        [(listed.index(one), listed.index(other)) for one, other in group.apart],
-    )
+class Listing:
+    """A class as the program sees it. The file has the pupils in another order, so that the program
+    has to find a good one itself."""
 
-    def places(members):
-        return sorted(listed.index(s) for s in members)
+    def __init__(self, group, rng):
+        self.group = group
+        self.listed = rng.sample(range(len(group.wishes)), len(group.wishes))
+        self.text = class_file(
+            map(limits, group.projects),
+            [group.wishes[s] for s in self.listed],
+            [self.places_in_file(pair) for pair in group.apart],
+        )
 
-    def names(members):
-        return " ".join(f"s{place}" for place in places(members))
+    def places_in_file(self, pupils):
+        return [self.listed.index(s) for s in pupils]
 
-    def team_lines(teams):
-        ordered = sorted(teams, key=lambda team: (team[0], places(team[1])))
-        lines = [f"P{p}: {names(members)}" for p, members in ordered]
+    def names(self, pupils):
+        return " ".join(f"s{place}" for place in sorted(self.places_in_file(pupils)))
+
+    def team_lines(self, teams):
+        ordered = sorted(teams, key=lambda team: (team[0], sorted(self.places_in_file(team[1]))))
+        lines = [f"P{p}: {self.names(members)}" for p, members in ordered]
         return lines + [plural(len(teams), "team")]
 
-    def answers(total, teams, cost):
+    def answers(self, remaining):
         """Returns what a count prints, and then teams and partners."""
+        total, teams, cost = remaining
         lines = [plural(total, "division")]
-        for wish in range(1, len(group.projects) + 1):
+        for wish in range(1, len(self.group.projects) + 1):
             if count := cost // BASE**wish % BASE:
                 lines.append(f"  wish {wish}: {plural(count, 'pupil')}")
-        lines += team_lines(teams)
-        for s in listed:
+        lines += self.team_lines(teams)
+        for s in self.listed:
             partners = set().union(*(members for _, members in teams if s in members)) - {s}
-            lines.append(f"{names([s])}: {names(partners) or '(nobody)'}")
+            lines.append(f"{self.names([s])}: {self.names(partners) or '(nobody)'}")
         return lines
 
-    # Best is on at each fix, which mostly overrules it.
-    questions, expected = ["teams all", "best"], team_lines(allowed_teams(group))
-    fixed, totals, lists = [], [], ["teams", "partners"]
-    for _ in range(3):
-        (total, teams, _), best = solve(group, fixed)
-        totals.append(total)
-        questions += [*lists, "best off", *lists, "best", *lists]
-        expected += answers(*best) + answers(total, teams, 0) + answers(*best)
+    def shown_teams(self, lines):
+        """Reads the teams of the last division that was printed."""
+        teams = set()
+        for line in "\n".join(lines).split("Division")[-1].splitlines()[1:]:
+            project, *words = line.split()
+            members = frozenset(self.listed[int(word[1:])] for word in words if word[0] == "s")
+            teams.add((int(project[1:-1]), members))
+        return teams
 
-        choices = sorted(teams.difference(fixed), key=lambda team: (team[0], sorted(team[1])))
+
+def check_answers(listing, rng):
+    """Asks everything with best on and off, fixes a team and asks again, a few times. Returns the
+    class's count, and the scenes after the last fix, with best off and on."""
+    # Best is on at each fix, which mostly overrules it.
+    questions, expected = ["teams all", "best"], listing.team_lines(allowed_teams(listing.group))
+    fixed, fixes, totals, lists = [], [], [], ["teams", "partners"]
+    for _ in range(3):
+        every, best = solve(listing.group, fixed)
+        totals.append(every.count)
+        questions += [*lists, "best off", *lists, "best", *lists]
+        expected += listing.answers(best) + listing.answers(every) + listing.answers(best)
+
+        choices = sorted(every.teams.difference(fixed), key=lambda team: (team[0], sorted(team[1])))
         if not choices or len(totals) == 3:
             break
         fixed.append(rng.choice(choices))
-        questions.append(f"fix P{fixed[-1][0]} {names(fixed[-1][1])}")
+        fixes.append(f"fix P{fixed[-1][0]} {listing.names(fixed[-1][1])}")
+        questions.append(fixes[-1])
 
-    code, lines = ask(text, *questions)
+    code, lines = ask(listing.text, *questions)
     for line, expected_line in zip_longest([code, *lines], [0, *expected]):
-        check(line, expected_line, f"{text}{questions}")
+        check(line, expected_line, f"{listing.text}{questions}")
 
-    # Each division is checked as it's shown, so if these all differ, they're all that remain.
-    fixes = [question for question in questions if question.startswith("fix")]
-    for setup, count in [(fixes, total), (fixes + ["best"], best.count)]:
-        if 0 < count <= 1000:
-            code, lines = ask(text, *setup, *(f"show {n + 1}" for n in range(count)))
-            parts = "\n".join(lines).split("Division")[1:]
-            shown = {part.partition("\n")[2].strip() for part in parts}
-            check((code, len(shown)), (0, count), f"{text}{setup}")
-
-    def shown_teams(lines):
-        """Reads the teams of the last division that was printed."""
-        rows = [line.split() for line in "\n".join(lines).split("Division")[-1].splitlines()[1:]]
-        return {
-            (int(row[0][1:-1]), frozenset(listed[int(word[1:])] for word in row if word[0] == "s"))
-            for row in rows
-        }
-
-    # A swap keeps the numbers of teams. So its result remains if it has the fixed teams and only
-    # allowed ones, and while best is on, if it costs the same.
-    allowed = set(allowed_teams(group))
-    for setup, count in [(fixes, total), (fixes + ["best"], best.count)] if total else []:
-        number = rng.randrange(count) + 1
-        start = ask(text, *setup, f"show {number}")[1]
-        teams = shown_teams(start)
-        project_of = {s: p for p, members in teams for s in members}
-        pairs = [(a, b) for a, b in combinations(pupils, 2) if project_of[b] in group.wishes[a]]
-        for pair in map(set, rng.sample(pairs, min(len(pairs), 6))):
-            swapped = {(p, members ^ pair if members & pair else members) for p, members in teams}
-            remains = not any(pair <= members for _, members in teams)
-            remains = remains and set(fixed) <= swapped <= allowed
-            if remains and "best" in setup:
-                cost = sum(BASE ** wish_number(group, s, p) for p, team in swapped for s in team)
-                remains = cost == best.cost
-
-            context = f"{text}{setup} swap {number} {names(pair)}"
-            code, lines = ask(text, *setup, f"swap {number} {names(pair)}")
-            check(code, 0 if remains else 1, context)
-            swaps[remains] += 1
-            if remains:
-                check(shown_teams(lines), swapped, context)
-                found = lines[-len(teams) - 1].split()[1]
-                check(ask(text, *setup, f"swap {found} {names(pair)}"), (0, start), context)
-
-    return totals[0]
+    return totals[0], [Scene(fixes, fixed, every), Scene(fixes + ["best"], fixed, best)]
 
 
-def compare_many(make_class, count):
-    return [compare(make_class(rng), rng) for rng in map(random.Random, range(count))]
+def check_numbering(listing, scene):
+    """Each division is checked as it's shown, so if these all differ, they're all that remain."""
+    count = scene.remaining.count
+    code, lines = ask(listing.text, *scene.setup, *(f"show {n + 1}" for n in range(count)))
+    parts = "\n".join(lines).split("Division")[1:]
+    shown = {part.partition("\n")[2].strip() for part in parts}
+    check((code, len(shown)), (0, count), f"{listing.text}{scene.setup}")
+
+
+def swap_remains(group, scene, swapped):
+    """A swap keeps the numbers of teams. So its result remains if it has the fixed teams and only
+    allowed ones, and while best is on, if it costs the same."""
+    if not set(scene.fixed) <= swapped <= set(allowed_teams(group)):
+        return False
+    cost = sum(team_cost(group, team) for team in swapped)
+    return "best" not in scene.setup or cost == scene.remaining.cost
+
+
+def check_swaps(listing, scene, rng):
+    """Tries a few swaps in one division. Returns how many were answered, and how many refused."""
+    group, text, setup = listing.group, listing.text, scene.setup
+    number = rng.randrange(scene.remaining.count) + 1
+    start = ask(text, *setup, f"show {number}")[1]
+    teams = listing.shown_teams(start)
+    project_of = {s: p for p, members in teams for s in members}
+    pupils = range(len(group.wishes))
+    pairs = [(a, b) for a, b in combinations(pupils, 2) if project_of[b] in group.wishes[a]]
+    outcomes = Counter()
+    for pair in map(set, rng.sample(pairs, min(len(pairs), 6))):
+        swapped = {(p, members ^ pair if members & pair else members) for p, members in teams}
+        are_teammates = any(pair <= members for _, members in teams)
+        is_answered = not are_teammates and swap_remains(group, scene, swapped)
+        outcomes["answered" if is_answered else "refused"] += 1
+
+        names = listing.names(pair)
+        context = f"{text}{setup} swap {number} {names}"
+        code, lines = ask(text, *setup, f"swap {number} {names}")
+        check(code, 0 if is_answered else 1, context)
+        if is_answered:
+            check(listing.shown_teams(lines), swapped, context)
+            found = lines[-len(teams) - 1].split()[1]
+            check(ask(text, *setup, f"swap {found} {names}"), (0, start), context)
+
+    return outcomes
+
+
+def compare(make_class, count):
+    """Checks this many random classes. Returns their counts, and how their swaps turned out."""
+    totals, swaps = [], Counter()
+    for rng in map(random.Random, range(count)):
+        listing = Listing(make_class(rng), rng)
+        total, scenes = check_answers(listing, rng)
+        totals.append(total)
+        for scene in scenes:
+            if 0 < scene.remaining.count <= 1000:
+                check_numbering(listing, scene)
+            if scene.remaining.count > 0:
+                swaps += check_swaps(listing, scene, rng)
+
+    return totals, swaps
 
 
 # The comparison would show little if most classes had no divisions, or only a few.
-dense_totals = compare_many(dense_class, 120)
+dense_totals, dense_swaps = compare(dense_class, 120)
 assert sum(total == 0 for total in dense_totals) >= 10, dense_totals
 assert sum(total > 1000 for total in dense_totals) >= 30, dense_totals
-long_totals = compare_many(long_class, 24)
+long_totals, long_swaps = compare(long_class, 24)
 assert sum(total >= 2**64 for total in long_totals) >= 8, long_totals
-assert swaps[True] >= 100 and swaps[False] >= 100, swaps
+all_swaps = dense_swaps + long_swaps
+assert all_swaps["answered"] >= 100 and all_swaps["refused"] >= 100, all_swaps
