@@ -131,7 +131,7 @@ fn count_grants(class: Class, teams: TeamList, first: Size, end: Size, edit coun
 }
 
 fn wants_within(class: Class, member: PupilId, project: ProjectId, first: Size, end: Size) -> Bool {
-  claim result == is_within(class, member, project, first, end)
+  claim result == is_wish_within(class, member, project, first, end)
 
   wishes = class.pupils[member].projects.first_items(end)
   first < wishes.size and wishes[first..].has(project)

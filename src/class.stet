@@ -74,22 +74,23 @@ fn key_of(name: Str) -> Text {
   unicode.name_key(visible)
 }
 
-fn key_to_list(name: Str) -> Text {
+fn refuse_if_invisible(name: Str) {
   if unicode.trim_where(name, is_invisible).is_empty() { fail NameError.invisible }
-  key_of(name)
 }
 
 pub fn Class.new(wish_limit: Size) -> Class { Class { wish_limit } }
 
 pub fn Class.add_project(edit self, take project: Project) {
-  key = key_to_list(project.name)
+  refuse_if_invisible(project.name)
+  key = key_of(project.name)
   if @project_ids.has(key) { fail NameError.repeated(project.name) }
   @project_ids[key] = u32(@projects.size)
   @projects.push(project)
 }
 
 pub fn Class.add_pupil(edit self, name: Str, project_names: [Str]) {
-  key = key_to_list(name)
+  refuse_if_invisible(name)
+  key = key_of(name)
   if @pupil_ids.has(key) { fail NameError.repeated(name) }
   wishes = find_distinct(project_names, project => @find_project(project))
   ranked = wishes.filter(project => not @projects[project].is_closed())

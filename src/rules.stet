@@ -17,7 +17,7 @@ pub fn team_fault(class: Class, team: Team) -> TeamFault? {
 
   project = class.projects[team.project]
   if project.is_closed() { return :closed }
-  if not is_within(team.members.size, project.team_size) { return :wrong_size }
+  if not is_in_range(team.members.size, project.team_size) { return :wrong_size }
   for member in team.members {
     pupil = class.pupils[member]
     if not pupil.projects.has(team.project) {
@@ -61,13 +61,13 @@ pub fn is_division(class: Class, teams: [Team]) -> Bool {
   }
 
   for id, project in class.projects {
-    if not is_within(teams.count(team => team.project == id), project.team_count) { return false }
+    if not is_in_range(teams.count(team => team.project == id), project.team_count) { return false }
   }
 
   true
 }
 
-fn is_within(number: Int, limits: Limits) -> Bool { limits.least <= number <= limits.most }
+fn is_in_range(number: Int, limits: Limits) -> Bool { limits.least <= number <= limits.most }
 
 pub spec fn is_allowed(class: Class, team: Team) -> Bool {
   class.projects.get(team.project) is some(project)

@@ -2,13 +2,19 @@
 part of best
 
 // The project is among the pupil's wishes at these positions.
-spec fn is_within(class: Class, member: PupilId, project: ProjectId, first: Int, end: Int) -> Bool {
+spec fn is_wish_within(
+  class: Class,
+  member: PupilId,
+  project: ProjectId,
+  first: Int,
+  end: Int,
+) -> Bool {
   class.pupils.get(member) is some(pupil)
     and any position in first..end { pupil.projects.get(position) == project }
 }
 
 spec fn members_within(class: Class, team: Team, first: Int, end: Int) -> Int {
-  team.members.count(member => is_within(class, member, team.project, first, end))
+  team.members.count(member => is_wish_within(class, member, team.project, first, end))
 }
 
 spec fn are_counted(class: Class, teams: TeamList, first: Int, end: Int, counts: [u32]) -> Bool {
@@ -64,7 +70,7 @@ proof fn team_weight(class: Class, team: Team, first: Size, end: Size) {
     == every wish in first + 1..end + 1 { members_getting(class, team, wish) == 0 }
   claim if first == end - 1 { within == members_getting(class, team, end) }
 
-  if team.members.first_where(member => is_within(class, member, team.project, first, end))
+  if team.members.first_where(member => is_wish_within(class, member, team.project, first, end))
       is some(member) {
     if range_list(first, end).first_where(at => is_wish(class, member, team.project, at + 1))
         is some(at) {
