@@ -9,7 +9,10 @@ pub type ProjectId = u32
 // A range that includes both of its ends.
 pub data Limits { least: Size, most: Size } where least <= most
 
-pub const any_number = Limits { least: 0, most: Size.largest() }
+// This stands for no limit on teams or on wishes. No range in a class file can go above it.
+pub const no_limit = Size.largest()
+
+pub const any_number = Limits { least: 0, most: no_limit }
 
 pub data Project { name: Text, team_size: Limits, team_count: Limits = any_number }
   where team_size.least >= 1
@@ -33,8 +36,6 @@ pub fn Pupil.wish_number(self, project: ProjectId) -> Size {
 
   1 + (@projects.find(project) else panic("the pupil has signed up for the project"))
 }
-
-pub const all_wishes = Size.max_items()
 
 pub type Class {
   pub readonly projects: List<Project> = [],

@@ -3,7 +3,7 @@
 //     project Robots size 3-4 teams 1
 //     pupil Ann wants Robots Garden
 //     apart Ann Bo  # A comment runs to the end of its line.
-import ./class { Class, Limits, Project, all_wishes, any_number }
+import ./class { Class, Limits, Project, any_number, no_limit }
 import ./input
 
 pub type ParseError = bad_line(line_number: Int, reason: Text) | no_pupils
@@ -31,7 +31,7 @@ SyntaxError is Shown {
   fn text(self) -> Text { @message }
 }
 
-pub fn parse(text: Str, wish_limit: Size = all_wishes) -> Class {
+pub fn parse(text: Str, wish_limit: Size = no_limit) -> Class {
   var parsed = Class.new(wish_limit), line_number = 0
   for line in input.lines(text.trim_prefix("\u{feff}")) {
     line_number += 1

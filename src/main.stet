@@ -8,7 +8,7 @@ import printf
 import settings
 import system
 import ./budget { MemoryLimit, largest_file, left_after_reading, longest_question }
-import ./class { Class, all_wishes }
+import ./class { Class, no_limit }
 import ./class_file
 import ./dice { Dice }
 import ./divisions { Divisions }
@@ -56,8 +56,8 @@ WishLimit is FromText {
     if (try Nat.parse_decimal(text, text.size)).is_zero() { return none }
 
     // Nobody has so many wishes that their number isn't a Size.
-    count = text.to_int() else all_wishes
-    WishLimit { count: Size.of(count) else all_wishes }
+    count = text.to_int() else no_limit
+    WishLimit { count: Size.of(count) else no_limit }
   }
 }
 
@@ -78,7 +78,7 @@ fn main() -> u8 {
     return report(exit_bad_input, "{e}")
   }
 
-  class = class_file.parse(text, options.wishes?.count else all_wishes) catch e {
+  class = class_file.parse(text, options.wishes?.count else no_limit) catch e {
     return report(exit_bad_input, "{options.class_file}: {e}")
   }
 
