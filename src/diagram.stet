@@ -79,6 +79,9 @@ fn reduce(plan: Plan, take layers: Layers, edit nodes: List<Node>, edit budget: 
 
     // States with different pupils left to place have no ending in common. So a node can only turn
     // up twice if states may differ in just their tally, and most layers need no hash table.
+    //
+    // There are two calls for speed. Each is inlined, so its loop never asks whether there's a
+    // table. With one call, a whole run was measured at up to 1.5% more instructions.
     if position > 0 and plan.stages[position - 1].tally_cap > 0 {
       var seen = KeyTable.new(2, edit budget)
       first_id = u32(nodes.size)
