@@ -21,7 +21,10 @@ pub fn print_partners(divisions: Divisions, named: [PupilId]) {
   are_partners = divisions.partners()
   for pupil in pupils {
     partners = everyone.filter(other => are_partners[pupil][other])
-    Console.print("{class.pupil_name(pupil)}: {names_or_nobody(class, partners)}")
+    names = partners.map(other => class.pupil_name(other)).join(" ")
+    Console.print(
+      "{class.pupil_name(pupil)}: {if partners.is_empty() { "(nobody)" } else { names }}"
+    )
   }
 }
 
@@ -63,15 +66,11 @@ fn describe(class: Class, team: Team, marks_wishes: Bool) -> Text {
   line
 }
 
-fn names_or_nobody(class: Class, pupils: [PupilId]) -> Text {
-  if pupils.is_empty() { return "(nobody)" }
-  pupils.map(pupil => class.pupil_name(pupil)).join(" ")
-}
-
 // Int's `with_noun` won't do, since it adds commas, and a count of divisions is a Nat.
 fn counted<T: Shown>(count: T, noun: Str) -> Text {
-  digits = "{count}"
-  if digits == "1" { "1 {noun}" } else { "{digits} {noun}s" }
+  var text = "{count} {noun}"
+  if not text.starts_with("1 ") { text.push('s') }
+  text
 }
 
 expect counted(0, "team") == "0 teams" and counted(1001, "team") == "1001 teams"
