@@ -167,6 +167,21 @@ test "a draw reaches each best division, and no other" with scenarios {
   })
 }
 
+test "the example in README.md goes from a class through best to a draw" with scenarios {
+  with_tool(() => {
+    expect run_command("example count best draw --seed 1") == printed([
+      "1050 divisions",
+      best_of_example,
+      "Division 70 of 78",
+      "  Robots: Bo Di Finn Jo",
+      "  Garden: Ann (2) Cy",
+      "  Garden: Eve Gus (2)",
+      "  Garden: Hal Kit",
+      "  Radio: Ida Lev (2)",
+    ])
+  })
+}
+
 test "a number of pupils is in plain digits too" with scenarios {
   with_tool(() => {
     write_file("school", two_ways_each(1000))
